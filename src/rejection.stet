@@ -1,0 +1,16 @@
+// Why a request was rejected. The client gets "ERR", the reason's name and the detail.
+
+pub type Reason =
+  | unknown  // The line isn't a command.
+  | syntax   // An argument is missing, malformed or out of range.
+  | exists   // A counter already has that name.
+  | full     // One of the printer's quotas is used up.
+  | down     // The change couldn't be saved, and had no effect.
+  | unsure   // The change may or may not have been saved.
+
+// The detail is for people. It never quotes a client's text unchecked, so it's always one line.
+pub data Rejection { reason: Reason, detail: Text }
+
+pub fn Rejection.new(reason: Reason, take detail: Text) -> Rejection {
+  Rejection { reason, detail }
+}

@@ -1,0 +1,61 @@
+// Handles one connection. A write gets its reply only once it's on disk, and a read sees only
+// what's on disk.
+import error
+import net
+import server/listener
+import server/rules
+import ./commands
+import ./protocol { Request }
+import ./queries
+import ./rejection { Rejection }
+import ./state { database }
+
+const max_line_size = 4_096
+
+pub const options: listener.Options = listener.Options {
+  idle_timeout: 5m,
+  shutdown_timeout: 4s,
+  files_per_connection: 0,
+}
+
+pub fn handle_connection(edit connection: listener.Connection) {
+  loop {
+    connection.mark_idle()  // A shutdown doesn't wait for a connection that is between requests.
+    line = connection.read_line(max_line_size)
+    if line.trim().is_empty() { continue }
+
+    respond(edit connection, protocol.parse(line)) catch Rejection(rejection) {
+      connection.send("ERR {rejection.reason.name} {rejection.detail}\n")
+
+      // The client may be speaking another protocol, so its later lines mustn't run as commands.
+      if rejection.reason is :unknown { return }
+    }
+  }
+}
+
+fn respond(edit connection: listener.Connection, request: Request) {
+  reply = match request {
+    :query(query) => queries.run(database.state(), query)
+    :command(command) => {
+      database.change(
+        rules.no_caller(),
+        (state, _) => commands.run(edit state, command),
+      ) catch error.Error(failure) {
+        Log.line("can't save a change: {failure}")
+        if failure.had_no_effect() { fail Rejection(:down, "the change couldn't be saved") }
+        fail Rejection(:unsure, "the change may or may not have been saved")
+      }
+    }
+  }
+
+  connection.send("{reply}\n")
+}
+
+// The listener calls this whenever a connection ends, unless handle_connection returned normally.
+pub fn send_goodbye(socket: net.Conn, reason: listener.EndReason) {
+  match reason {
+    :full => _ = Net.write(socket, "ERR busy the printer has no room for this connection\n")
+    :too_long => _ = Net.write(socket, "ERR too_long the request is over the size limit\n")
+    :draining | :idle | :stopped(_) | :closed | :aborted => {}
+  }
+}
