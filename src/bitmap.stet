@@ -1,0 +1,33 @@
+// A label's dots, kept as the characters that clients are sent.
+import ./geometry { Extent, Rect }
+
+const black: u8 = '#'
+const white: u8 = '.'
+
+pub type Bitmap { pub readonly extent: Extent, pub readonly rows: List<List<u8>> }
+
+pub fn Bitmap.new(extent: Extent) -> Bitmap {
+  Bitmap { extent, rows: List.filled(extent.height, List.filled(extent.width, white)) }
+}
+
+// There's no clipping here: a rectangle that goes off the label is a bug.
+pub fn Bitmap.fill(edit self, rect: Rect) {
+  require rect.is_within(@extent)
+
+  for y in rect.y..rect.y + rect.height { @rows[y][rect.x..rect.x + rect.width].fill(black) }
+}
+
+// Leaves only the first rows, as on a label that was stopped partway.
+pub fn Bitmap.erase_from(edit self, first_blank_row: Size) {
+  for y in first_blank_row..@rows.size { @rows[y].fill(white) }
+}
+
+test "ink adds up, and can be erased from a row on" {
+  var bitmap = Bitmap(Extent { width: 4, height: 3 })
+  bitmap.fill(Rect { x: 0, y: 1, width: 3, height: 1 })
+  bitmap.fill(Rect { x: 2, y: 0, width: 2, height: 3 })
+  expect bitmap.rows.join(" ") == "..## #### ..##"
+
+  bitmap.erase_from(2)
+  expect bitmap.rows.join(" ") == "..## #### ...."
+}

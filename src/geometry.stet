@@ -1,0 +1,77 @@
+// Sizes and places on a label, in dots. The origin is the top left corner, and y goes down.
+
+// 300 mm, at the usual 8 dots to a millimeter.
+pub const max_dots = 2_400
+
+pub type Length = Int where 1 <= it <= max_dots
+pub type Offset = Int where 0 <= it <= max_dots
+
+pub data Extent { width: Length, height: Length }
+
+pub Extent is Shown {
+  fn text(self) -> Text { "{@width}x{@height}" }
+}
+
+pub data Rect { x: Offset, y: Offset, width: Length, height: Length }
+
+pub fn Rect.is_within(self, extent: Extent) -> Bool {
+  @x + @width <= extent.width and @y + @height <= extent.height
+}
+
+pub spec fn Rect.has(self, x: Int, y: Int) -> Bool {
+  @x <= x < @x + @width and @y <= y < @y + @height
+}
+
+// How far a field's content is turned clockwise.
+pub table Turn | degrees: Int {
+  upright      | 0
+  right        | 90
+  upside_down  | 180
+  left         | 270
+}
+
+// The area that a field takes on the label. Its content is laid out upright, and then turned inside
+// that area, so a turn never moves a field.
+pub data Frame { area: Rect, turn: Turn }
+
+// The room for the content before it's turned.
+pub fn Frame.room(self) -> Extent {
+  match @turn {
+    :upright | :upside_down => Extent { width: @area.width, height: @area.height }
+    :right | :left => Extent { width: @area.height, height: @area.width }
+  }
+}
+
+// Returns where a part of the upright content goes on the label.
+pub fn Frame.place(self, part: Rect) -> Rect {
+  require part.is_within(@room())
+  require @area.x + @area.width <= max_dots and @area.y + @area.height <= max_dots
+
+  // The whole part lands inside the field's area.
+  claim @area.x <= result.x and result.x + result.width <= @area.x + @area.width
+  claim @area.y <= result.y and result.y + result.height <= @area.y + @area.height
+  claim result.width * result.height == part.width * part.height
+
+  Rect { x, y, width, height } = part
+  from_right = @room().width - x - width
+  from_bottom = @room().height - y - height
+  turned = match @turn {
+    :upright => part
+    :right => Rect { x: from_bottom, y: x, width: height, height: width }
+    :upside_down => Rect { x: from_right, y: from_bottom, width, height }
+    :left => Rect { x: y, y: from_right, width: height, height: width }
+  }
+
+  Rect { ..turned, x: @area.x + turned.x, y: @area.y + turned.y }
+}
+
+test "the content's top left corner goes clockwise around the area" {
+  area = Rect { x: 10, y: 20, width: 8, height: 5 }
+  corner = Rect { x: 0, y: 0, width: 3, height: 1 }
+  expect Turn.all.map(turn => Frame { area, turn }.place(corner)) == [
+    Rect { x: 10, y: 20, width: 3, height: 1 },
+    Rect { x: 17, y: 20, width: 1, height: 3 },
+    Rect { x: 15, y: 24, width: 3, height: 1 },
+    Rect { x: 10, y: 22, width: 1, height: 3 },
+  ]
+}
