@@ -1,0 +1,43 @@
+// Breaks text into lines at its spaces and line feeds. A word is never split, since half of a
+// serial number or a postcode reads as a whole one.
+
+pub data WordTooLong { size: Int }
+
+spec fn visible(text: [u8]) -> [u8] { text.filter(byte => byte != ' ' and byte != '\n') }
+
+// Puts as many words on each line as fit. Spaces are kept between the words of a line, and dropped
+// at its ends.
+pub fn wrap(text: [u8], columns: Size) -> List<List<u8>> fails WordTooLong {
+  // Every visible character is kept, in order, and no line is too long.
+  claim if succeeds { result.flat_map(line => visible(line)) == visible(text) }
+  claim if succeeds {
+    every line in result { line.size <= columns }
+  }
+
+  var lines = List<List<u8>>(), start = text.skip(0, " ")
+  loop {
+    invariant start <= text.size and lines.flat_map(line => visible(line)) == visible(text[..start])
+
+    end = start + line_size(text[start..], columns)
+    lines.push(copy text[start..end])
+
+    next = text.skip(end, " ")
+    if next == text.size { return lines }
+    start = if text[next] == '\n' { text.skip(next + 1, " ") } else { next }
+  }
+}
+
+// Returns where the last word that fits on the first line ends.
+fn line_size(text: [u8], columns: Size) -> Size fails WordTooLong {
+  claim if succeeds { result <= columns and result <= text.size }
+
+  var size = 0
+  loop {
+    word_start = text.skip(size, " ")
+    word_size =
+      text[word_start..].find_where(byte => byte is ' ' | '\n') else (text.size - word_start)
+    if word_size > columns { fail WordTooLong { size: word_size } }
+    if word_size == 0 or word_start + word_size > columns { return size }
+    size = word_start + word_size
+  }
+}
