@@ -4,6 +4,8 @@ pub type Reason =
   | unknown  // The line isn't a command.
   | syntax   // An argument is missing, malformed or out of range.
   | exists   // A counter already has that name.
+  | values   // A batch's values aren't the ones that its template names.
+  | fit      // A field can't be drawn whole.
   | full     // One of the printer's quotas is used up.
   | down     // The change couldn't be saved, and had no effect.
   | unsure   // The change may or may not have been saved.

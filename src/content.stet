@@ -1,0 +1,75 @@
+// What a text or a barcode says, with placeholders for the parts that change from label to label.
+import ./rejection { Rejection }
+import ./words { Name, parse_name }
+
+// A quota, since a few short placeholders could otherwise stand for megabytes.
+const max_filled_size = 4_096
+
+pub type Piece =
+  | literal(Text)
+  | value(Name)            // {name}
+  | serial(counter: Name)  // {#counter}
+  | position               // {#}
+
+pub data Content { pieces: List<Piece> }
+
+// What the placeholders stand for on one label. The position is the label's place among its
+// batch's good labels, from 1.
+pub data Filling { values: Map<Name, Text> = Map(), serial: Text = "", position: Int = 1 }
+
+// A brace that isn't part of a placeholder is written twice.
+pub fn parse(text: Str) -> Content {
+  var pieces = List<Piece>(), rest = text
+  while not rest.is_empty() {
+    (piece, size) = parse_piece(rest)
+    pieces.push(piece)
+    rest = rest[size..]
+  }
+
+  Content { pieces }
+}
+
+// Returns the first piece, and how many bytes it took.
+fn parse_piece(text: Str) -> (Piece, Int) {
+  if text.starts_with(`{{`) or text.starts_with(`}}`) { return (:literal(text[..1]), 2) }
+
+  literal_size = text.bytes.find_where(byte => byte is '{' | '}') else text.size
+  if literal_size > 0 { return (:literal(text[..literal_size]), literal_size) }
+
+  close = text.find_or_end('}')
+  if close == 0 or close == text.size {
+    fail Rejection(:syntax, `a brace has no partner, so write it as {{ or }}`)
+  }
+
+  inside = text[1..close]
+  piece: Piece = match inside.strip_prefix("#") {
+    none => :value(parse_name(inside))
+    some("") => :position
+    some(counter) => :serial(parse_name(counter))
+  }
+
+  (piece, close + 1)
+}
+
+// Whether it's the same on every label.
+pub fn Content.is_fixed(self) -> Bool { @pieces.all(piece => piece is :literal(_)) }
+
+// A value goes in as it is, so braces inside one aren't placeholders.
+pub fn Content.fill(self, filling: Filling) -> Text {
+  var text = ""
+  for piece in @pieces {
+    match piece {
+      :literal(literal) => text.add(literal)
+      :value(name) =>
+        text.add(filling.values.get(name) else fail Rejection(:values, "{name} has no value"))
+      :serial(_) => text.add(filling.serial)
+      :position => text.add_int(filling.position)
+    }
+
+    if text.size > max_filled_size {
+      fail Rejection(:fit, "its text is over {max_filled_size} bytes")
+    }
+  }
+
+  text
+}

@@ -1,0 +1,26 @@
+fn filled(text: Str) -> Text {
+  values = Map<Name, Text>.of_pairs([("to", "Ann"), ("odd", `{to}`), ("long", "x".repeat(2048))])
+  parse(text).fill(Filling { values, serial: "007", position: 12 })
+}
+
+expect filled(`For {to}: {#pallet}, box {#}`) == "For Ann: 007, box 12"
+expect filled(`{{to}} {{{to}}}`) == `{to} {Ann}`
+expect filled(`{odd}`) == `{to}`
+expect filled("") == ""
+expect filled(`{from}`) fails Rejection { reason: :values, .. }
+expect filled(`{long}{long}`).size == 4096
+expect filled(`{long}{long}.`) fails Rejection { reason: :fit, .. }
+
+expect parse(each(`{to`, `to}`, `{}`, `{a b}`, `{##}`, `{é}`)) fails Rejection {
+  reason: :syntax,
+  ..,
+}
+
+test "any text can be written with its braces doubled" (text: Text) {
+  content = parse(text.replace(`{`, `{{`).replace(`}`, `}}`))
+  expect content.is_fixed() and content.pieces.filter_map(literal_text).join("") == text
+}
+
+fn literal_text(piece: Piece) -> Text? {
+  if piece is :literal(text) { text } else { none }
+}
