@@ -1,5 +1,6 @@
 // Reads the words of a request, and checks each as it comes in.
 import shlex
+import ./geometry { Extent, Length }
 import ./rejection { Rejection }
 
 const max_name_size = 64
@@ -21,4 +22,33 @@ pub fn split(line: [u8]) -> List<Text> {
 pub fn parse_name(word: Str) -> Name {
   Name.of(word)
     else fail Rejection(:syntax, "a name is 1 to {max_name_size} letters, digits, _ or -")
+}
+
+pub fn parse_number(word: Str) -> Int {
+  word.parse_digits(10) else fail Rejection(:syntax, "a number is malformed or too large")
+}
+
+pub fn parse_length(word: Str) -> Length {
+  Length.of(parse_number(word))
+    else fail Rejection(:syntax, "a size is 1 to {geometry.max_dots} dots")
+}
+
+pub fn parse_extent(width: Str, height: Str) -> Extent {
+  Extent { width: parse_length(width), height: parse_length(height) }
+}
+
+pub type Settings = Map<Name, Text>
+
+// Reads words of the form name=value.
+pub fn parse_settings(words: [Text]) -> Settings {
+  var settings = Settings()
+  for word in words {
+    (key, value) = word.cut('=')
+    text = value else fail Rejection(:syntax, "expected name=value, with quotes if it has spaces")
+    name = parse_name(key)
+    if settings.has(name) { fail Rejection(:syntax, "{name} is given twice") }
+    settings[name] = text
+  }
+
+  settings
 }

@@ -1,0 +1,112 @@
+// A template, and the lines that a client writes one in.
+import ./content { Content, Piece }
+import ./geometry { Extent, Frame, Length, Offset, Rect, Turn }
+import ./rejection { Rejection }
+import ./words { Name, Settings, parse_length }
+
+pub type Align = left | center | right
+
+// The scale is how many dots wide each of the font's dots is, or a barcode's narrow bar.
+pub data Style { scale: Length, align: Align }
+
+pub type Ink = text(Content, Style) | bars(Content, Style) | box(line: Length)
+
+pub data Field { frame: Frame, ink: Ink }
+
+// The extent is the size of stock that it needs.
+pub data Template { extent: Extent, fields: List<Field> }
+
+fn Field.pieces(self) -> List<Piece> {
+  match @ink {
+    :text(content, _) | :bars(content, _) => content.pieces
+    :box(_) => []
+  }
+}
+
+// The names that a batch has to give values for.
+pub fn Template.value_names(self) -> Set<Name> {
+  pieces = @fields.flat_map(field => field.pieces())
+  Set.of(pieces.filter_map(piece => if piece is :value(name) { some(name) } else { none }))
+}
+
+fn Template.counters(self) -> Set<Name> {
+  pieces = @fields.flat_map(field => field.pieces())
+  Set.of(pieces.filter_map(piece => if piece is :serial(name) { some(name) } else { none }))
+}
+
+// The counter that gives each label its serial number.
+pub fn Template.counter(self) -> Name? { @counters().keys().first() }
+
+// Says which field a rejection is about. Fields are numbered from 1.
+pub fn in_field(index: Size, rejection: Rejection) -> Rejection {
+  Rejection(rejection.reason, "field {index + 1}: {rejection.detail}")
+}
+
+// Each line is a field.
+pub fn parse(extent: Extent, lines: [List<u8>]) -> Template {
+  var template = Template { extent, fields: [] }
+  for index, line in lines {
+    template.fields.push(parse_field(line) catch rejection { fail in_field(index, rejection) })
+  }
+
+  if template.counters().size > 1 {
+    fail Rejection(:syntax, "a template can use only one counter")
+  }
+
+  template
+}
+
+fn parse_field(line: [u8]) -> Field {
+  parts = words.split(line)
+  [kind, x, y, width, height, ..] =
+    parts else fail Rejection(:syntax, "expected TEXT, BARS or BOX, and then x y width height")
+  area = Rect {
+    x: parse_offset(x),
+    y: parse_offset(y),
+    width: parse_length(width),
+    height: parse_length(height),
+  }
+
+  match kind[..] {
+    "TEXT" | "BARS" => {
+      text = parts.get(5) else fail Rejection(:syntax, "its text is missing")
+      settings = parse_options(parts[6..], ["scale", "align", "turn"])
+      style = Style {
+        scale: parse_length(settings.get("scale") else "1"),
+        align: Align.from_name(settings.get("align") else "left")
+          else fail Rejection(:syntax, "align is left, center or right"),
+      }
+
+      says = content.parse(text)
+      Field {
+        frame: Frame { area, turn: parse_turn(settings.get("turn") else "0") },
+        ink: if kind == "TEXT" { :text(says, style) } else { :bars(says, style) },
+      }
+    }
+    "BOX" => {
+      line_width = parse_length(parse_options(parts[5..], ["line"]).get("line") else "1")
+      Field { frame: Frame { area, turn: :upright }, ink: :box(line_width) }
+    }
+    else => fail Rejection(:syntax, "expected TEXT, BARS or BOX")
+  }
+}
+
+fn parse_options(options: [Text], known: [Str]) -> Settings {
+  settings = words.parse_settings(options)
+  for name, _ in settings {
+    if not known.has(name) { fail Rejection(:syntax, "it has no option {name}") }
+  }
+
+  settings
+}
+
+fn parse_offset(word: Str) -> Offset {
+  Offset.of(words.parse_number(word))
+    else fail Rejection(:syntax, "a position is 0 to {geometry.max_dots} dots")
+}
+
+fn parse_turn(word: Str) -> Turn {
+  degrees = word.parse_digits(10)
+  Turn.all.first_where(turn => degrees == turn.degrees)
+    else fail Rejection(:syntax, "turn is 0, 90, 180 or 270")
+}
