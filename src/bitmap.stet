@@ -5,14 +5,23 @@ const black: u8 = '#'
 const white: u8 = '.'
 
 pub type Bitmap { pub readonly extent: Extent, pub readonly rows: List<List<u8>> }
+  claim @rows.size == @extent.height and every row in @rows { row.size == @extent.width }
 
 pub fn Bitmap.new(extent: Extent) -> Bitmap {
   Bitmap { extent, rows: List.filled(extent.height, List.filled(extent.width, white)) }
 }
 
-// There's no clipping here: a rectangle that goes off the label is a bug.
+// There's no clipping here, since no caller passes a rectangle that goes off the label.
 pub fn Bitmap.fill(edit self, rect: Rect) {
-  require rect.is_within(@extent)
+  proved require rect.is_within(@extent)
+
+  // Just the rectangle's dots change, and they're all black.
+  claim @extent == old @extent
+  claim every y in 0..@extent.height {
+    every x in 0..@extent.width {
+      @rows[y][x] == if rect.has(x, y) { black } else { (old @rows)[y][x] }
+    }
+  }
 
   for y in rect.y..rect.y + rect.height { @rows[y][rect.x..rect.x + rect.width].fill(black) }
 }

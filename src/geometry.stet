@@ -44,8 +44,8 @@ pub fn Frame.room(self) -> Extent {
 
 // Returns where a part of the upright content goes on the label.
 pub fn Frame.place(self, part: Rect) -> Rect {
-  require part.is_within(@room())
-  require @area.x + @area.width <= max_dots and @area.y + @area.height <= max_dots
+  proved require part.is_within(@room())
+  proved require @area.x + @area.width <= max_dots and @area.y + @area.height <= max_dots
 
   // The whole part lands inside the field's area.
   claim @area.x <= result.x and result.x + result.width <= @area.x + @area.width

@@ -3,7 +3,7 @@
 
 pub data WordTooLong { size: Int }
 
-spec fn visible(text: [u8]) -> [u8] { text.filter(byte => byte != ' ' and byte != '\n') }
+pub spec fn visible(text: [u8]) -> [u8] { text.filter(byte => byte != ' ' and byte != '\n') }
 
 // Puts as many words on each line as fit. Spaces are kept between the words of a line, and dropped
 // at its ends.

@@ -1,0 +1,220 @@
+// Lays out one label, and draws it. Every test of whether a field fits is made in `lay_out`, so
+// drawing never has to clip.
+import ./barcode
+import ./bitmap { Bitmap }
+import ./content { Filling }
+import ./font { column_pitch, glyph_height, glyph_width, line_pitch }
+import ./geometry { Extent, Frame, Length, Rect }
+import ./rejection { Rejection }
+import ./templates { Field, Style, Template }
+import ./wrapping { visible }
+
+// A field's ink, once its placeholders are filled and its text is wrapped.
+type Shape =
+  | text(lines: List<List<u8>>, Style)
+  | bars(modules: List<Bool>, Style)
+  | box(line: Length)
+
+spec fn Shape.fits(self, room: Extent) -> Bool {
+  match self {
+    :text(lines, style) => (lines.size * line_pitch - 1) * style.scale <= room.height
+      and every line in lines { (line.size * column_pitch - 1) * style.scale <= room.width }
+    :bars(modules, style) => modules.size * style.scale <= room.width
+    :box(line) => 2 * line <= room.width + 1 and 2 * line <= room.height + 1
+  }
+}
+
+data Placed { frame: Frame, shape: Shape }
+
+pub type Layout { extent: Extent, fields: List<Placed> }
+  // Every field's area is on the label, and all of its content fits in that area.
+  claim every field in @fields {
+    field.frame.area.is_within(@extent) and field.shape.fits(field.frame.room())
+  }
+
+// ## Fitting
+
+// Fails with the first field that can't be drawn whole.
+pub fn lay_out(template: Template, filling: Filling) -> Layout {
+  // No field is left out or moved.
+  claim if succeeds {
+    result.fields.map(field => field.frame) == template.fields.map(field => field.frame)
+  }
+
+  var fields = List<Placed>()
+  for index, field in template.fields {
+    placed = fit(field, template.extent, filling) catch rejection {
+      fail templates.in_field(index, rejection)
+    }
+
+    fields.push(placed)
+  }
+
+  Layout { extent: template.extent, fields }
+}
+
+fn fit(field: Field, extent: Extent, filling: Filling) -> Placed {
+  claim if succeeds {
+    result.frame == field.frame and field.frame.area.is_within(extent)
+  }
+
+  claim if succeeds { result.shape.fits(field.frame.room()) }
+
+  check_area(field.frame.area, extent)
+  room = field.frame.room()
+  shape = match field.ink {
+    :text(content, style) => fit_text(content.fill(filling), style, room)
+    :bars(content, style) => fit_bars(content.fill(filling), style, room)
+    :box(line) => fit_box(line, room)
+  }
+
+  Placed { frame: field.frame, shape }
+}
+
+fn check_area(area: Rect, extent: Extent) {
+  if not area.is_within(extent) {
+    needed = "{area.x + area.width}x{area.y + area.height}"
+    fail Rejection(:fit, "its area needs a label of {needed}, and this one is {extent}")
+  }
+}
+
+fn fit_text(text: Str, style: Style, room: Extent) -> Shape {
+  claim if succeeds { result.fits(room) }
+  claim if succeeds {
+    result is :text(kept, _) and kept.flat_map(line => visible(line)) == visible(text)
+  }
+
+  if text.chars.first_where(c => c != '\n' and not font.has_glyph(c)) is some(stray) {
+    fail Rejection(:fit, "the font has no {describe(stray)}")
+  }
+
+  // The last column and the last line need no gap after them.
+  columns = (room.width / style.scale + 1) / column_pitch
+  max_lines = (room.height / style.scale + 1) / line_pitch
+  lines = wrapping.wrap(text, columns) catch word {
+    fail Rejection(
+      :fit,
+      "a word needs {word.size.with_noun("column", "columns")}, and there's room for {columns}",
+    )
+  }
+
+  if lines.size > max_lines {
+    fail Rejection(
+      :fit,
+      "its text needs {lines.size.with_noun("line", "lines")}, and there's room for {max_lines}",
+    )
+  }
+
+  :text(lines, style)
+}
+
+fn fit_bars(text: Str, style: Style, room: Extent) -> Shape {
+  claim if succeeds { result.fits(room) }
+
+  if text.is_empty() { fail Rejection(:fit, "its bars have nothing to encode") }
+  if text.chars.first_where(c => not barcode.can_encode(c)) is some(stray) {
+    fail Rejection(:fit, "Code 39 has no {describe(stray)}")
+  }
+
+  modules = barcode.encode(text)
+  needed = modules.size * style.scale
+  if needed > room.width {
+    fail Rejection(:fit, "its bars need {needed} dots, and there's room for {room.width}")
+  }
+
+  :bars(modules, style)
+}
+
+// Opposite sides may meet in the middle, which makes the box solid.
+fn fit_box(line: Length, room: Extent) -> Shape {
+  thickest = min(room.width, room.height).ceil_div(2)
+  if line > thickest {
+    fail Rejection(:fit, "its line is {line} dots thick, and there's room for {thickest}")
+  }
+
+  :box(line)
+}
+
+fn describe(character: Char) -> Text {
+  if font.has_glyph(character) {
+    "'{character}'"
+  } else {
+    "U+{Int(character).hex(4).upper_ascii()}"
+  }
+}
+
+// ## Drawing
+
+pub fn Layout.draw(self) -> Bitmap {
+  claim result.extent == @extent
+
+  var label = Bitmap(@extent)
+  for Placed { frame, shape } in @fields {
+    match shape {
+      :text(lines, style) => for row, line in lines {
+        draw_line(edit label, frame, line, row, style)
+      }
+      :bars(modules, style) => draw_bars(edit label, frame, modules, style)
+      :box(line) => draw_box(edit label, frame, line)
+    }
+  }
+
+  label
+}
+
+fn draw_line(edit label: Bitmap, frame: Frame, line: [u8], row: Size, style: Style) {
+  proved require frame.area.is_within(label.extent)
+  proved require (line.size * column_pitch - 1) * style.scale <= frame.room().width
+  proved require (row * line_pitch + glyph_height) * style.scale <= frame.room().height
+  claim label.extent == old label.extent
+
+  scale = style.scale
+  left = indent(style, frame.room().width - (line.size * column_pitch - 1) * scale)
+  for column, character in line {
+    for y in 0..glyph_height {
+      for x in 0..glyph_width {
+        if not font.is_inked(character, x, y) { continue }
+        label.fill(frame.place(Rect {
+          x: left + (column * column_pitch + x) * scale,
+          y: (row * line_pitch + y) * scale,
+          width: scale,
+          height: scale,
+        }))
+      }
+    }
+  }
+}
+
+fn draw_bars(edit label: Bitmap, frame: Frame, modules: [Bool], style: Style) {
+  proved require frame.area.is_within(label.extent)
+  proved require modules.size * style.scale <= frame.room().width
+  claim label.extent == old label.extent
+
+  Extent { width, height } = frame.room()
+  left = indent(style, width - modules.size * style.scale)
+  for at, is_black in modules {
+    if not is_black { continue }
+    label.fill(frame.place(Rect { x: left + at * style.scale, y: 0, width: style.scale, height }))
+  }
+}
+
+fn draw_box(edit label: Bitmap, frame: Frame, line: Length) {
+  proved require frame.area.is_within(label.extent)
+  proved require line <= frame.room().width and line <= frame.room().height
+  claim label.extent == old label.extent
+
+  Extent { width, height } = frame.room()
+  label.fill(frame.place(Rect { x: 0, y: 0, width, height: line }))
+  label.fill(frame.place(Rect { x: 0, y: height - line, width, height: line }))
+  label.fill(frame.place(Rect { x: 0, y: 0, width: line, height }))
+  label.fill(frame.place(Rect { x: width - line, y: 0, width: line, height }))
+}
+
+// How much of the spare width goes before the content.
+fn indent(style: Style, spare: Size) -> Size {
+  match style.align {
+    :left => 0
+    :center => spare / 2
+    :right => spare
+  }
+}
