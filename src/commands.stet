@@ -6,6 +6,8 @@ import ./state { State }
 pub fn run(edit state: State, command: Command) -> Text {
   match command {
     :add_counter(name, counter) => state.add_counter(name, counter)
+    :save_template(name, template) => state.save_template(name, template)
+    :delete_template(name) => state.delete_template(name)
   }
 
   "OK"

@@ -51,9 +51,6 @@ fn parse_piece(text: Str) -> (Piece, Int) {
   (piece, close + 1)
 }
 
-// Whether it's the same on every label.
-pub fn Content.is_fixed(self) -> Bool { @pieces.all(piece => piece is :literal(_)) }
-
 // A value goes in as it is, so braces inside one aren't placeholders.
 pub fn Content.fill(self, filling: Filling) -> Text {
   var text = ""

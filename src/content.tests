@@ -18,9 +18,11 @@ expect parse(each(`{to`, `to}`, `{}`, `{a b}`, `{##}`, `{é}`)) fails Rejection 
 
 test "any text can be written with its braces doubled" (text: Text) {
   content = parse(text.replace(`{`, `{{`).replace(`}`, `}}`))
-  expect content.is_fixed() and content.pieces.filter_map(literal_text).join("") == text
-}
+  var literals = ""
+  for piece in content.pieces {
+    :literal(literal) = piece else panic("it has a placeholder")
+    literals.add(literal)
+  }
 
-fn literal_text(piece: Piece) -> Text? {
-  if piece is :literal(text) { text } else { none }
+  expect literals == text
 }

@@ -8,9 +8,7 @@ pub type Offset = Int where 0 <= it <= max_dots
 
 pub data Extent { width: Length, height: Length }
 
-pub Extent is Shown {
-  fn text(self) -> Text { "{@width}x{@height}" }
-}
+pub fn Extent.describe(self) -> Text { "{@width}x{@height}" }
 
 pub data Rect { x: Offset, y: Offset, width: Length, height: Length }
 

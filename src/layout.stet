@@ -53,6 +53,18 @@ pub fn lay_out(template: Template, filling: Filling) -> Layout {
   Layout { extent: template.extent, fields }
 }
 
+// Makes the tests that needn't wait for a batch's values.
+pub fn check_fixed_parts(template: Template) {
+  for index, field in template.fields {
+    {
+      check_area(field.frame.area, template.extent)
+      if field.is_fixed() { _ = fit(field, template.extent, Filling {}) }
+    } catch rejection {
+      fail templates.in_field(index, rejection)
+    }
+  }
+}
+
 fn fit(field: Field, extent: Extent, filling: Filling) -> Placed {
   claim if succeeds {
     result.frame == field.frame and field.frame.area.is_within(extent)
@@ -74,7 +86,7 @@ fn fit(field: Field, extent: Extent, filling: Filling) -> Placed {
 fn check_area(area: Rect, extent: Extent) {
   if not area.is_within(extent) {
     needed = "{area.x + area.width}x{area.y + area.height}"
-    fail Rejection(:fit, "its area needs a label of {needed}, and this one is {extent}")
+    fail Rejection(:fit, "its area needs a label of {needed}, and this one is {extent.describe()}")
   }
 }
 

@@ -1,31 +1,46 @@
 // Parses a request. README.md lists the commands.
 import ./counters { Counter }
 import ./rejection { Rejection }
-import ./words { Name, parse_name }
+import ./templates { Template }
+import ./words { Name, parse_extent, parse_name }
 
 pub type Request = query(Query) | command(Command)
 
 // A request that only reads.
-pub type Query = | counters
+pub type Query = counters | templates
 
 // A request that changes the printer.
-pub type Command = | add_counter(name: Name, counter: Counter)
+pub type Command =
+  | add_counter(name: Name, counter: Counter)
+  | save_template(name: Name, template: Template)
+  | delete_template(name: Name)
 
 table usage(command: Str) -> Str? {
-  "COUNTER"  => "COUNTER name first-number"
-  "COUNTERS" => "COUNTERS"
-  else       => none
+  "COUNTER"   => "COUNTER name first-number"
+  "COUNTERS"  => "COUNTERS"
+  "TEMPLATE"  => "TEMPLATE name width height, then a line for each field, then END"
+  "TEMPLATES" => "TEMPLATES"
+  "DELETE"    => "DELETE template"
+  else        => none
 }
 
-pub fn parse(line: [u8]) -> Request {
+fn first_word(line: [u8]) -> Text { (line.words().first() else []).utf8_lossy() }
+
+// Whether the request goes on to an END line. That's so even if this line has a mistake in it.
+pub fn has_body(line: [u8]) -> Bool { first_word(line) == "TEMPLATE" }
+
+pub fn parse(line: [u8], body: [List<u8>]) -> Request {
   // The first word is tested by itself, so that another protocol's line is unknown however it goes
   // on.
-  expected = usage((line.words().first() else []).utf8_lossy())
-    else fail Rejection(:unknown, "that isn't a command")
+  expected = usage(first_word(line)) else fail Rejection(:unknown, "that isn't a command")
 
   match words.split(line)[..] {
     ["COUNTER", name, first] => :command(:add_counter(parse_name(name), parse_counter(first)))
     ["COUNTERS"] => :query(:counters)
+    ["TEMPLATE", name, width, height] =>
+      :command(:save_template(parse_name(name), templates.parse(parse_extent(width, height), body)))
+    ["TEMPLATES"] => :query(:templates)
+    ["DELETE", name] => :command(:delete_template(parse_name(name)))
     else => fail Rejection(:syntax, "expected {expected}")
   }
 }

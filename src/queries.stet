@@ -2,13 +2,14 @@
 import ./counters { Counter }
 import ./protocol { Query }
 import ./state { State }
+import ./templates { Template }
 
 // Returns the reply.
 pub fn run(state: State, query: Query) -> Text {
   match query {
-    :counters => listing(
-      state.counters.all().to_list().map(((name, counter)) => describe_counter(name, counter))
-    )
+    :counters => listing(state.counters.all().map(row => describe_counter(row.key(), row.value())))
+    :templates =>
+      listing(state.templates.all().map(row => describe_template(row.key(), row.value())))
   }
 }
 
@@ -21,4 +22,8 @@ fn listing(lines: [Text]) -> Text {
 fn describe_counter(name: Str, counter: Counter) -> Text {
   next = if counter.left() > 0 { counter.next.zero_pad(counter.digits) } else { "none" }
   "{name} next={next} left={counter.left()}"
+}
+
+fn describe_template(name: Str, template: Template) -> Text {
+  "{name} size={template.extent.describe()} fields={template.fields.size}"
 }

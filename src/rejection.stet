@@ -3,6 +3,7 @@
 pub type Reason =
   | unknown  // The line isn't a command.
   | syntax   // An argument is missing, malformed or out of range.
+  | missing  // There's no such thing.
   | exists   // A counter already has that name.
   | values   // A batch's values aren't the ones that its template names.
   | fit      // A field can't be drawn whole.

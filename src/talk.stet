@@ -11,6 +11,8 @@ import ./rejection { Rejection }
 import ./state { database }
 
 const max_line_size = 4_096
+const max_fields = 100
+const max_body_size = 16_384
 
 pub const options: listener.Options = listener.Options {
   idle_timeout: 5m,
@@ -24,12 +26,25 @@ pub fn handle_connection(edit connection: listener.Connection) {
     line = connection.read_line(max_line_size)
     if line.trim().is_empty() { continue }
 
-    respond(edit connection, protocol.parse(line)) catch Rejection(rejection) {
+    body = if protocol.has_body(line) { read_body(edit connection) } else { [] }
+    respond(edit connection, protocol.parse(line, body)) catch Rejection(rejection) {
       connection.send("ERR {rejection.reason.name} {rejection.detail}\n")
 
       // The client may be speaking another protocol, so its later lines mustn't run as commands.
       if rejection.reason is :unknown { return }
     }
+  }
+}
+
+// Reads a template's fields, up to its END.
+fn read_body(edit connection: listener.Connection) -> List<List<u8>> {
+  var lines = List<List<u8>>(), size = 0
+  loop {
+    line = connection.read_line(max_line_size)
+    if line.trim() == "END" { return lines }
+    size += line.size + 1
+    if not line.trim().is_empty() { lines.push(line) }
+    if lines.size > max_fields or size > max_body_size { fail listener.EndReason.too_long }
   }
 }
 
