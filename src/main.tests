@@ -35,7 +35,7 @@ test "when two clients add the same counter at once, only one succeeds" {
 
 test "a mistake in a command is explained, and the connection stays open" {
   with_server(() => {
-    expect send("COUNTER a") == "ERR syntax expected COUNTER name first-number"
+    expect send("COUNTER a") == "ERR syntax COUNTER takes name first-number"
     expect send("COUNTER 'a 1") == "ERR syntax a quote or an escape isn't finished"
     expect send("COUNTER 'a b' 1") == "ERR syntax a name is 1 to 64 letters, digits, _ or -"
     expect send("COUNTER a one") == "ERR syntax a serial number has 1 to 18 digits"
@@ -112,5 +112,21 @@ test "a template that's over the size limits closes the connection" {
     body = each("BOX 0 0 9 9\n".repeat(101), "\n".repeat(16_385))
     reply = write_bytes("client", "TEMPLATE a 9 9\n{body}END\n", 1s)
     expect reply.bytes().starts_with("ERR too_long") and reply.is_closed()
+  })
+}
+
+// ## Paper
+
+test "a roll is loaded with the head open, and opening the head clears a jam" {
+  with_server(() => {
+    expect send("STATUS") == "OK out_of_paper stock=none left=0"
+    expect send("LOAD 40 20 5") == "ERR head open the head to load a roll"
+    expect send("OPEN\nLOAD 40 20 5\nSTATUS") == "OK\nOK\nOK head_open stock=40x20 left=5"
+    expect send("LOAD 40 20 0") == "ERR syntax a roll has 1 to 1000000 labels"
+    expect send("JAM") == "ERR head paper can't jam while the head is open"
+    expect send("CLOSE\nSTATUS") == "OK\nOK idle stock=40x20 left=5"
+    expect send("JAM\nCLOSE\nSTATUS") == "OK\nOK\nOK jammed stock=40x20 left=5"
+    expect send("OPEN\nCLOSE\nSTATUS") == "OK\nOK\nOK idle stock=40x20 left=5"
+    expect send("RUNOUT\nSTATUS") == "OK\nOK out_of_paper stock=none left=0"
   })
 }

@@ -1,5 +1,6 @@
 // Parses a request. README.md lists the commands.
 import ./counters { Counter }
+import ./mechanism { Action, Roll, RollSize }
 import ./rejection { Rejection }
 import ./templates { Template }
 import ./words { Name, parse_extent, parse_name }
@@ -7,21 +8,24 @@ import ./words { Name, parse_extent, parse_name }
 pub type Request = query(Query) | command(Command)
 
 // A request that only reads.
-pub type Query = counters | templates
+pub type Query = status | counters | templates
 
 // A request that changes the printer.
 pub type Command =
   | add_counter(name: Name, counter: Counter)
   | save_template(name: Name, template: Template)
   | delete_template(name: Name)
+  | handle(Action)
 
+// What each command takes after its name.
 table usage(command: Str) -> Str? {
-  "COUNTER"   => "COUNTER name first-number"
-  "COUNTERS"  => "COUNTERS"
-  "TEMPLATE"  => "TEMPLATE name width height, then a line for each field, then END"
-  "TEMPLATES" => "TEMPLATES"
-  "DELETE"    => "DELETE template"
-  else        => none
+  "COUNTER"                              => "name first-number"
+  "TEMPLATE"                             => "name width height, then a line for each field, then END"
+  "DELETE"                               => "template"
+  "LOAD"                                 => "width height labels"
+  "COUNTERS" or "TEMPLATES" or "STATUS"  => "no arguments"
+  "OPEN" or "CLOSE" or "JAM" or "RUNOUT" => "no arguments"
+  else                                   => none
 }
 
 fn first_word(line: [u8]) -> Text { (line.words().first() else []).utf8_lossy() }
@@ -32,7 +36,7 @@ pub fn has_body(line: [u8]) -> Bool { first_word(line) == "TEMPLATE" }
 pub fn parse(line: [u8], body: [List<u8>]) -> Request {
   // The first word is tested by itself, so that another protocol's line is unknown however it goes
   // on.
-  expected = usage(first_word(line)) else fail Rejection(:unknown, "that isn't a command")
+  arguments = usage(first_word(line)) else fail Rejection(:unknown, "that isn't a command")
 
   match words.split(line)[..] {
     ["COUNTER", name, first] => :command(:add_counter(parse_name(name), parse_counter(first)))
@@ -41,11 +45,25 @@ pub fn parse(line: [u8], body: [List<u8>]) -> Request {
       :command(:save_template(parse_name(name), templates.parse(parse_extent(width, height), body)))
     ["TEMPLATES"] => :query(:templates)
     ["DELETE", name] => :command(:delete_template(parse_name(name)))
-    else => fail Rejection(:syntax, "expected {expected}")
+    ["STATUS"] => :query(:status)
+    ["OPEN"] => :command(:handle(:open))
+    ["CLOSE"] => :command(:handle(:close))
+    ["LOAD", width, height, labels] => :command(:handle(:load(parse_roll(width, height, labels))))
+    ["JAM"] => :command(:handle(:jam))
+    ["RUNOUT"] => :command(:handle(:run_out))
+    else => fail Rejection(:syntax, "{first_word(line)} takes {arguments}")
   }
 }
 
 fn parse_counter(first: Str) -> Counter {
   Counter.starting_at(first)
     else fail Rejection(:syntax, "a serial number has 1 to {counters.max_digits} digits")
+}
+
+fn parse_roll(width: Str, height: Str, labels: Str) -> Roll {
+  Roll {
+    stock: parse_extent(width, height),
+    left: RollSize.of(words.parse_number(labels))
+      else fail Rejection(:syntax, "a roll has 1 to {mechanism.max_roll_size} labels"),
+  }
 }

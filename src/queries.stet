@@ -7,6 +7,7 @@ import ./templates { Template }
 // Returns the reply.
 pub fn run(state: State, query: Query) -> Text {
   match query {
+    :status => "OK {describe_status(state)}"
     :counters => listing(state.counters.all().map(row => describe_counter(row.key(), row.value())))
     :templates =>
       listing(state.templates.all().map(row => describe_template(row.key(), row.value())))
@@ -17,6 +18,13 @@ fn listing(lines: [Text]) -> Text {
   var reply = "OK {lines.size}"
   for line in lines { reply.add("\n{line}") }
   reply
+}
+
+fn describe_status(state: State) -> Text {
+  mechanism = state.mechanism
+  activity = mechanism.obstacle(none)?.name else "idle"
+  stock = mechanism.roll?.stock.describe() else "none"
+  "{activity} stock={stock} left={mechanism.labels_left()}"
 }
 
 fn describe_counter(name: Str, counter: Counter) -> Text {

@@ -7,6 +7,7 @@ pub type Reason =
   | exists   // A counter already has that name.
   | values   // A batch's values aren't the ones that its template names.
   | fit      // A field can't be drawn whole.
+  | head     // The print head has to be opened or closed first.
   | full     // One of the printer's quotas is used up.
   | down     // The change couldn't be saved, and had no effect.
   | unsure   // The change may or may not have been saved.

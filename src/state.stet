@@ -3,6 +3,7 @@ import server/saved_state
 import server/store
 import ./counters { Counter }
 import ./layout
+import ./mechanism { Action, Mechanism }
 import ./rejection { Rejection }
 import ./templates { Template }
 import ./words { Name }
@@ -11,6 +12,7 @@ const max_counters = 10_000
 const max_templates = 1_000
 
 pub type State {
+  pub readonly mechanism: Mechanism = Mechanism.new(),
   pub readonly counters: store.Table<Name, Counter> = store.Table(),
   pub readonly templates: store.Table<Name, Template> = store.Table(),
 }
@@ -57,3 +59,7 @@ pub fn State.delete_template(edit self, name: Name) {
   _ = @template(name)
   @templates.remove(name)
 }
+
+// ## Paper
+
+pub fn State.handle(edit self, action: Action) { _ = @mechanism.handle(action) }
