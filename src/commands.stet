@@ -8,6 +8,8 @@ pub fn run(edit state: State, command: Command) -> Text {
     :add_counter(name, counter) => state.add_counter(name, counter)
     :save_template(name, template) => state.save_template(name, template)
     :delete_template(name) => state.delete_template(name)
+    :print(template, quantity, values) => return "OK {state.submit(template, quantity, values)}"
+    :cancel(id) => state.cancel(id)
     :handle(action) => state.handle(action)
   }
 

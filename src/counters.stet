@@ -17,6 +17,8 @@ pub fn Counter.starting_at(first: Str) -> Counter? {
 // How many numbers it has yet to give out.
 pub fn Counter.left(self) -> Int { 10.pow(@digits) - @next }
 
+pub fn Counter.format(self, number: Int) -> Text { number.zero_pad(@digits) }
+
 expect Counter.starting_at("0998")?.left() == 9002
 expect Counter.starting_at("999999999999999999")?.left() == 1
 expect Counter.starting_at(each("", "-1", "+1", "1a", "0000000000000000000")) is none

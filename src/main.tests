@@ -119,14 +119,59 @@ test "a template that's over the size limits closes the connection" {
 
 test "a roll is loaded with the head open, and opening the head clears a jam" {
   with_server(() => {
-    expect send("STATUS") == "OK out_of_paper stock=none left=0"
+    expect send("STATUS") == "OK out_of_paper stock=none left=0 queued=0"
     expect send("LOAD 40 20 5") == "ERR head open the head to load a roll"
-    expect send("OPEN\nLOAD 40 20 5\nSTATUS") == "OK\nOK\nOK head_open stock=40x20 left=5"
+    expect send("OPEN\nLOAD 40 20 5\nSTATUS") == "OK\nOK\nOK head_open stock=40x20 left=5 queued=0"
     expect send("LOAD 40 20 0") == "ERR syntax a roll has 1 to 1000000 labels"
     expect send("JAM") == "ERR head paper can't jam while the head is open"
-    expect send("CLOSE\nSTATUS") == "OK\nOK idle stock=40x20 left=5"
-    expect send("JAM\nCLOSE\nSTATUS") == "OK\nOK\nOK jammed stock=40x20 left=5"
-    expect send("OPEN\nCLOSE\nSTATUS") == "OK\nOK\nOK idle stock=40x20 left=5"
-    expect send("RUNOUT\nSTATUS") == "OK\nOK out_of_paper stock=none left=0"
+    expect send("CLOSE\nSTATUS") == "OK\nOK idle stock=40x20 left=5 queued=0"
+    expect send("JAM\nCLOSE\nSTATUS") == "OK\nOK\nOK jammed stock=40x20 left=5 queued=0"
+    expect send("OPEN\nCLOSE\nSTATUS") == "OK\nOK\nOK idle stock=40x20 left=5 queued=0"
+    expect send("RUNOUT\nSTATUS") == "OK\nOK out_of_paper stock=none left=0 queued=0"
+  })
+}
+
+// ## Batches
+
+// Adds the counter n and the template tag, which needs stock of 80x200.
+fn add_tag(first_serial: Str) {
+  expect send("COUNTER n {first_serial}") == "OK"
+  expect send("TEMPLATE tag 80 200\nTEXT 0 0 80 9 \{#n}\nTEXT 0 100 29 9 \{to}\{#}\nEND") == "OK"
+}
+
+test "a batch is refused whole if any of its labels couldn't be drawn" {
+  with_server(() => {
+    add_tag("001")
+    expect send("PRINT tag 10 to=Anna")
+      == "ERR fit field 2: a word needs 6 columns, and there's room for 5"
+    expect send("PRINT tag 1") == "ERR values field 2: to has no value"
+    expect send("PRINT tag 1 to=A too=B") == "ERR values the template has no value too"
+    expect send("PRINT tag 0 to=A") == "ERR syntax a batch has 1 to 10000 labels"
+    expect send("PRINT tab 1") == "ERR missing there's no template tab"
+    expect send("PRINT tag 9 to=Anna") == "OK 1"
+    expect send("BATCHES") == "OK 1\n1 queued template=tag quantity=9 good=0 spoiled=0"
+  })
+}
+
+test "the last serial numbers are promised to only one client, until it cancels" {
+  with_server(() => {
+    add_tag("95")
+    replies = simulate(only: [], () => tasks.map_index(2, i => send_on("{i}", "PRINT tag 3 to=A")))
+    expect replies.sorted() == ["ERR serials counter n has room for 2 more", "OK 1"]
+
+    expect send("CANCEL 1") == "OK"
+    expect send("CANCEL 1") == "ERR ended batch 1 has ended"
+    expect send("CANCEL 2") == "ERR missing there's no batch 2"
+    expect send("BATCH 1") == "OK 1 canceled template=tag quantity=3 good=0 spoiled=0"
+    expect send("PRINT tag 5 to=A") == "OK 2"
+    expect send("STATUS") == "OK out_of_paper stock=none left=0 queued=1 batch=2 needs=80x200 row=0"
+  })
+}
+
+test "the queue has room for a hundred batches" {
+  with_server(() => {
+    expect send("TEMPLATE blank 9 9\nEND") == "OK"
+    expect send("PRINT blank 1\n".repeat(101))
+      .ends_with("OK 100\nERR full too many batches are waiting")
   })
 }

@@ -1,20 +1,23 @@
 // Parses a request. README.md lists the commands.
+import ./batches { BatchId, Quantity }
 import ./counters { Counter }
 import ./mechanism { Action, Roll, RollSize }
 import ./rejection { Rejection }
 import ./templates { Template }
-import ./words { Name, parse_extent, parse_name }
+import ./words { Name, Settings, parse_extent, parse_name, parse_number }
 
 pub type Request = query(Query) | command(Command)
 
 // A request that only reads.
-pub type Query = status | counters | templates
+pub type Query = status | counters | templates | batches | batch(BatchId)
 
 // A request that changes the printer.
 pub type Command =
   | add_counter(name: Name, counter: Counter)
   | save_template(name: Name, template: Template)
   | delete_template(name: Name)
+  | print(template: Name, quantity: Quantity, values: Settings)
+  | cancel(BatchId)
   | handle(Action)
 
 // What each command takes after its name.
@@ -22,8 +25,10 @@ table usage(command: Str) -> Str? {
   "COUNTER"                              => "name first-number"
   "TEMPLATE"                             => "name width height, then a line for each field, then END"
   "DELETE"                               => "template"
+  "PRINT"                                => "template quantity name=value..."
+  "BATCH" or "CANCEL"                    => "batch"
   "LOAD"                                 => "width height labels"
-  "COUNTERS" or "TEMPLATES" or "STATUS"  => "no arguments"
+  "COUNTERS" or "TEMPLATES" or "BATCHES" or "STATUS" => "no arguments"
   "OPEN" or "CLOSE" or "JAM" or "RUNOUT" => "no arguments"
   else                                   => none
 }
@@ -38,13 +43,19 @@ pub fn parse(line: [u8], body: [List<u8>]) -> Request {
   // on.
   arguments = usage(first_word(line)) else fail Rejection(:unknown, "that isn't a command")
 
-  match words.split(line)[..] {
+  parts = words.split(line)
+  match parts[..] {
     ["COUNTER", name, first] => :command(:add_counter(parse_name(name), parse_counter(first)))
     ["COUNTERS"] => :query(:counters)
     ["TEMPLATE", name, width, height] =>
       :command(:save_template(parse_name(name), templates.parse(parse_extent(width, height), body)))
     ["TEMPLATES"] => :query(:templates)
     ["DELETE", name] => :command(:delete_template(parse_name(name)))
+    ["PRINT", name, quantity, ..] =>
+      :command(:print(parse_name(name), parse_quantity(quantity), words.parse_settings(parts[3..])))
+    ["CANCEL", id] => :command(:cancel(parse_number(id)))
+    ["BATCHES"] => :query(:batches)
+    ["BATCH", id] => :query(:batch(parse_number(id)))
     ["STATUS"] => :query(:status)
     ["OPEN"] => :command(:handle(:open))
     ["CLOSE"] => :command(:handle(:close))
@@ -60,10 +71,15 @@ fn parse_counter(first: Str) -> Counter {
     else fail Rejection(:syntax, "a serial number has 1 to {counters.max_digits} digits")
 }
 
+fn parse_quantity(word: Str) -> Quantity {
+  Quantity.of(parse_number(word))
+    else fail Rejection(:syntax, "a batch has 1 to {batches.max_quantity} labels")
+}
+
 fn parse_roll(width: Str, height: Str, labels: Str) -> Roll {
   Roll {
     stock: parse_extent(width, height),
-    left: RollSize.of(words.parse_number(labels))
+    left: RollSize.of(parse_number(labels))
       else fail Rejection(:syntax, "a roll has 1 to {mechanism.max_roll_size} labels"),
   }
 }

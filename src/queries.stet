@@ -1,4 +1,5 @@
 // The requests that only read.
+import ./batches { Batch, BatchId }
 import ./counters { Counter }
 import ./protocol { Query }
 import ./state { State }
@@ -11,6 +12,8 @@ pub fn run(state: State, query: Query) -> Text {
     :counters => listing(state.counters.all().map(row => describe_counter(row.key(), row.value())))
     :templates =>
       listing(state.templates.all().map(row => describe_template(row.key(), row.value())))
+    :batches => listing(state.batches.all().map(row => describe_batch(row.key(), row.value())))
+    :batch(id) => "OK {describe_batch(id, state.batch(id))}"
   }
 }
 
@@ -22,13 +25,23 @@ fn listing(lines: [Text]) -> Text {
 
 fn describe_status(state: State) -> Text {
   mechanism = state.mechanism
-  activity = mechanism.obstacle(none)?.name else "idle"
+  needed = state.current_batch()?.stock
+  activity =
+    mechanism.obstacle(needed)?.name else (if needed is none { "idle" } else { "printing" })
   stock = mechanism.roll?.stock.describe() else "none"
-  "{activity} stock={stock} left={mechanism.labels_left()}"
+  status = "{activity} stock={stock} left={mechanism.labels_left()} queued={state.queue.size}"
+  extent = needed else return status
+  "{status} batch={state.queue[0]} needs={extent.describe()} row={mechanism.rows_done}"
+}
+
+fn describe_batch(id: BatchId, batch: Batch) -> Text {
+  stage = if batch.is_canceled { "canceled" } else if batch.owed() == 0 { "done" } else { "queued" }
+  counts = "quantity={batch.quantity} good={batch.good} spoiled={batch.spoiled}"
+  "{id} {stage} template={batch.template} {counts}"
 }
 
 fn describe_counter(name: Str, counter: Counter) -> Text {
-  next = if counter.left() > 0 { counter.next.zero_pad(counter.digits) } else { "none" }
+  next = if counter.left() > 0 { counter.format(counter.next) } else { "none" }
   "{name} next={next} left={counter.left()}"
 }
 

@@ -1,0 +1,47 @@
+// A batch is one request for labels.
+import ./content { Filling }
+import ./geometry { Extent }
+import ./layout { Layout }
+import ./rejection { Rejection }
+import ./templates { Template }
+import ./words { Name, Settings }
+
+pub const max_quantity = 10_000
+
+pub type Quantity = Int where 1 <= it <= max_quantity
+pub type BatchId = Int
+
+pub data Batch {
+  template: Name,
+  stock: Extent,
+  counter: Name?,
+  quantity: Quantity,
+  good: Size = 0,
+  spoiled: Size = 0,
+  is_canceled: Bool = false,
+} where good <= quantity
+
+// How many good labels are still to come.
+pub fn Batch.owed(self) -> Size {
+  if @is_canceled { 0 } else { @quantity - @good }
+}
+
+// What a batch's labels show. It has its own copy of the template, which may be replaced later. It
+// isn't part of Batch, because that's saved again for every label.
+pub data Design { template: Template, values: Settings }
+
+pub fn Design.lay_out(self, serial: Str, position: Int) -> Layout {
+  layout.lay_out(@template, Filling { values: @values, serial, position })
+}
+
+// Fails unless every label of the batch can be drawn.
+pub fn Design.check(self, serial: Str, quantity: Quantity) {
+  names = @template.value_names()
+  for name, _ in @values {
+    if not names.has(name) { fail Rejection(:values, "the template has no value {name}") }
+  }
+
+  // All digits are equally wide, and a counter's numbers are all equally long. So no label needs
+  // more room than the last, whose position has the most digits.
+  _ = @lay_out(serial, quantity)
+}
