@@ -21,10 +21,24 @@ pub data Batch {
   is_canceled: Bool = false,
 } where good <= quantity
 
+pub fn Batch.labels_out(self) -> Int { @good + @spoiled }
+
 // How many good labels are still to come.
 pub fn Batch.owed(self) -> Size {
   if @is_canceled { 0 } else { @quantity - @good }
 }
+
+pub data Serial { counter: Name, number: Int }
+
+// A spoiled label has only its first rows.
+pub type Outcome = good | spoiled(rows: Size)
+
+// A label that has come out of the printer. Its dots are drawn when it's fetched. A spoiled label
+// has the position and the serial number that it would have had, which the next one takes over.
+pub data Label { outcome: Outcome, position: Int, serial: Serial? }
+
+// A batch's labels are numbered from 1 as they come out, whether they're good or spoiled.
+pub type LabelKey = (BatchId, Int)
 
 // What a batch's labels show. It has its own copy of the template, which may be replaced later. It
 // isn't part of Batch, because that's saved again for every label.

@@ -17,6 +17,14 @@ pub fn Counter.starting_at(first: Str) -> Counter? {
 // How many numbers it has yet to give out.
 pub fn Counter.left(self) -> Int { 10.pow(@digits) - @next }
 
+// Moves past a number that's now on a good label.
+pub fn Counter.advance(edit self) {
+  require @left() > 0
+  claim @next == old @next + 1 and @digits == old @digits
+
+  @next += 1
+}
+
 pub fn Counter.format(self, number: Int) -> Text { number.zero_pad(@digits) }
 
 expect Counter.starting_at("0998")?.left() == 9002

@@ -1,4 +1,4 @@
-// label-printer --listen HOST:PORT [--data DIR]
+// label-printer --listen HOST:PORT [--data DIR] [--speed ROWS]
 //
 // A thermal label printer with a line-based protocol. README.md lists the commands.
 import cli
@@ -7,15 +7,17 @@ import system
 import tasks
 import server/listener
 import server/saved_state
+import ./motor { Speed }
 import ./state { database }
 import ./talk
 
 data Options is cli.Cli {
   listen: net.Address,  // where clients connect
   data: cli.File?,      // the folder that holds the printer's memory (data by default)
+  speed: Speed = 800,   // how many rows of dots it prints in a second
 }
 
-fn run_listener(address: net.Address) {
+fn run_listener(address: net.Address, speed: Speed) {
   has_listened = listener.serve(
     address.host,
     address.port,
@@ -23,6 +25,7 @@ fn run_listener(address: net.Address) {
     port => Console.line("listening on {address.line_with_port(port)}"),
     connection => talk.handle_connection(edit connection),
     talk.send_goodbye,
+    background: () => motor.run(speed),
   )
   if not has_listened { tasks.quit(1) }
 }
@@ -34,6 +37,6 @@ fn main() {
   options = cli.read<Options>("label-printer")
   data: Path = options.data?.path() else "data"
   with saved_state.Store = database.open_in(data, saved_state.Options {}) {
-    database.upkeep().run(() => run_listener(options.listen))
+    database.upkeep().run(() => run_listener(options.listen, options.speed))
   }
 }

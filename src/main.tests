@@ -1,11 +1,14 @@
 // These tests run the real main on a simulated network, disk and clock.
 import tasks
-import server/scenarios { checkpoint, power_loss, send_sigterm, set_disk_fault, start, write_bytes }
+import server/scenarios {
+  checkpoint, power_loss, send_sigterm, set_disk_fault, start, wait, write_bytes,
+}
 
 with scenarios
 
+// At this speed a tag takes a second, in steps of 20 rows.
 fn with_server(scenario: fn()) {
-  scenarios.run(main, settings: ["--listen", "127.0.0.1:8090"], scenario)
+  scenarios.run(main, settings: ["--listen", "127.0.0.1:8090", "--speed", "200"], scenario)
 }
 
 // Sends a request on the named connection, which stays open. Returns the reply, which is empty if
@@ -173,5 +176,98 @@ test "the queue has room for a hundred batches" {
     expect send("TEMPLATE blank 9 9\nEND") == "OK"
     expect send("PRINT blank 1\n".repeat(101))
       .ends_with("OK 100\nERR full too many batches are waiting")
+  })
+}
+
+// ## Printing
+
+fn load_roll(labels: Int) {
+  expect send("OPEN\nLOAD 80 200 {labels}\nCLOSE") == "OK\nOK\nOK"
+}
+
+test "labels come out at the printer's speed, and counting goes on after an empty roll" {
+  with_server(() => {
+    add_tag("098")
+    load_roll(2)
+    expect send("PRINT tag 3 to=A") == "OK 1"
+    wait(1350ms)
+    expect send("STATUS") == "OK printing stock=80x200 left=1 queued=1 batch=1 needs=80x200 row=80"
+    wait(10s)
+    expect send("STATUS") == "OK out_of_paper stock=none left=0 queued=1 batch=1 needs=80x200 row=0"
+
+    load_roll(5)
+    wait(10s)
+    expect send("STATUS") == "OK idle stock=80x200 left=4 queued=0"
+    expect send("LABELS 1") == """
+      OK 3
+      1 good position=1 serial=098
+      2 good position=2 serial=099
+      3 good position=3 serial=100
+      """
+  })
+}
+
+test "a fault spoils the label under the head, and its number goes on the next good one" {
+  with_server(() => {
+    add_tag("7")
+    load_roll(9)
+    expect send("PRINT tag 3 to=A") == "OK 1"
+    wait(1350ms)
+    expect send(each("OPEN", "JAM", "RUNOUT")) == "OK"
+    wait(10s)
+    expect send("BATCH 1") == "OK 1 queued template=tag quantity=3 good=1 spoiled=1"
+
+    load_roll(9)
+    wait(10s)
+    expect send("LABELS 1") == """
+      OK 4
+      1 good position=1 serial=7
+      2 spoiled position=2 serial=8 rows=80
+      3 good position=2 serial=8
+      4 good position=3 serial=9
+      """
+    expect send("COUNTERS") == "OK 1\nn next=none left=0"
+  })
+}
+
+test "a batch waits for the right stock, and so do those behind it" {
+  with_server(() => {
+    add_tag("1")
+    expect send("TEMPLATE wide 81 200\nEND\nPRINT wide 1\nPRINT tag 1 to=A") == "OK\nOK 1\nOK 2"
+    load_roll(9)
+    wait(10s)
+    expect send("STATUS")
+      == "OK wrong_stock stock=80x200 left=9 queued=2 batch=1 needs=81x200 row=0"
+    expect send("CANCEL 1") == "OK"
+    wait(10s)
+    expect send("LABELS 1\nLABELS 2") == "OK 0\nOK 1\n1 good position=1 serial=1"
+  })
+}
+
+test "canceling a batch partway leaves no gap in the serial numbers" {
+  with_server(() => {
+    add_tag("1")
+    load_roll(9)
+    expect send("PRINT tag 5 to=A\nPRINT tag 1 to=B") == "OK 1\nOK 2"
+    wait(1350ms)
+    expect send("CANCEL 1") == "OK"
+    wait(10s)
+    expect send("LABELS 1")
+      == "OK 2\n1 good position=1 serial=1\n2 spoiled position=2 serial=2 rows=80"
+    expect send("LABELS 2") == "OK 1\n1 good position=1 serial=2"
+  })
+}
+
+test "printing stops while the disk is full, and goes on by itself" {
+  with_server(() => {
+    add_tag("1")
+    load_roll(9)
+    expect send("PRINT tag 1 to=A") == "OK 1"
+    set_disk_fault(:full)
+    wait(10s)
+    expect send("LABELS 1") == "OK 0"
+    set_disk_fault(:ok)
+    wait(10s)
+    expect send("LABELS 1") == "OK 1\n1 good position=1 serial=1"
   })
 }

@@ -9,7 +9,7 @@ import ./words { Name, Settings, parse_extent, parse_name, parse_number }
 pub type Request = query(Query) | command(Command)
 
 // A request that only reads.
-pub type Query = status | counters | templates | batches | batch(BatchId)
+pub type Query = status | counters | templates | batches | batch(BatchId) | labels(BatchId)
 
 // A request that changes the printer.
 pub type Command =
@@ -26,7 +26,7 @@ table usage(command: Str) -> Str? {
   "TEMPLATE"                             => "name width height, then a line for each field, then END"
   "DELETE"                               => "template"
   "PRINT"                                => "template quantity name=value..."
-  "BATCH" or "CANCEL"                    => "batch"
+  "BATCH" or "CANCEL" or "LABELS"        => "batch"
   "LOAD"                                 => "width height labels"
   "COUNTERS" or "TEMPLATES" or "BATCHES" or "STATUS" => "no arguments"
   "OPEN" or "CLOSE" or "JAM" or "RUNOUT" => "no arguments"
@@ -56,6 +56,7 @@ pub fn parse(line: [u8], body: [List<u8>]) -> Request {
     ["CANCEL", id] => :command(:cancel(parse_number(id)))
     ["BATCHES"] => :query(:batches)
     ["BATCH", id] => :query(:batch(parse_number(id)))
+    ["LABELS", id] => :query(:labels(parse_number(id)))
     ["STATUS"] => :query(:status)
     ["OPEN"] => :command(:handle(:open))
     ["CLOSE"] => :command(:handle(:close))

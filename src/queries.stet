@@ -1,5 +1,5 @@
 // The requests that only read.
-import ./batches { Batch, BatchId }
+import ./batches { Batch, BatchId, Label }
 import ./counters { Counter }
 import ./protocol { Query }
 import ./state { State }
@@ -14,6 +14,11 @@ pub fn run(state: State, query: Query) -> Text {
       listing(state.templates.all().map(row => describe_template(row.key(), row.value())))
     :batches => listing(state.batches.all().map(row => describe_batch(row.key(), row.value())))
     :batch(id) => "OK {describe_batch(id, state.batch(id))}"
+    :labels(id) => {
+      _ = state.batch(id)
+      labels = state.labels.all().under(id)
+      listing(labels.map(row => "{row.key().1} {describe_label(state, row.value())}"))
+    }
   }
 }
 
@@ -38,6 +43,14 @@ fn describe_batch(id: BatchId, batch: Batch) -> Text {
   stage = if batch.is_canceled { "canceled" } else if batch.owed() == 0 { "done" } else { "queued" }
   counts = "quantity={batch.quantity} good={batch.good} spoiled={batch.spoiled}"
   "{id} {stage} template={batch.template} {counts}"
+}
+
+fn describe_label(state: State, label: Label) -> Text {
+  serial = label.serial.map(it => state.format_serial(it)) else "none"
+  match label.outcome {
+    :good => "good position={label.position} serial={serial}"
+    :spoiled(rows) => "spoiled position={label.position} serial={serial} rows={rows}"
+  }
 }
 
 fn describe_counter(name: Str, counter: Counter) -> Text {

@@ -1,7 +1,7 @@
 // The printer's memory, which is saved after every change.
 import server/saved_state
 import server/store
-import ./batches { Batch, BatchId, Design, Quantity }
+import ./batches { Batch, BatchId, Design, Label, LabelKey, Outcome, Quantity, Serial }
 import ./counters { Counter }
 import ./layout
 import ./mechanism { Action, Mechanism }
@@ -19,6 +19,7 @@ pub type State {
   pub readonly templates: store.Table<Name, Template> = store.Table(),
   pub readonly batches: store.Table<BatchId, Batch> = store.Table(),
   designs: store.Table<BatchId, Design> = store.Table(),
+  pub readonly labels: store.Table<LabelKey, Label> = store.Table(),
   pub readonly queue: List<BatchId> = [],  // The batches that are owed labels, oldest first.
   last_batch: BatchId = 0,
 }
@@ -109,12 +110,61 @@ fn State.check_serials(self, name: Name, quantity: Quantity) -> Text {
 }
 
 pub fn State.cancel(edit self, id: BatchId) {
-  batch = @batch(id)
-  if batch.owed() == 0 { fail Rejection(:ended, "batch {id} has ended") }
-  @batches.put(id, Batch { ..batch, is_canceled: true })
+  if @batch(id).owed() == 0 { fail Rejection(:ended, "batch {id} has ended") }
+  if @queue.first() == id { @record_spoiled(@mechanism.spoil()) }
+  @batches.put(id, Batch { ..@queued_batch(id), is_canceled: true })
   @queue.retain(other => other != id)
 }
 
 // ## Paper
 
-pub fn State.handle(edit self, action: Action) { _ = @mechanism.handle(action) }
+pub fn State.handle(edit self, action: Action) { @record_spoiled(@mechanism.handle(action)) }
+
+// How many more rows the current label needs, or 0 if nothing can print.
+pub fn State.rows_to_print(self) -> Int {
+  batch = @current_batch() else return 0
+  if @mechanism.obstacle(batch.stock) is none {
+    batch.stock.height - @mechanism.rows_done
+  } else {
+    0
+  }
+}
+
+// Prints up to this many rows of the current label, if it can.
+pub fn State.feed(edit self, rows: Size) {
+  batch = @current_batch() else return
+  if @mechanism.feed(batch.stock, rows) is :finished { @record_label(:good) }
+}
+
+// A fault between two labels spoils neither.
+fn State.record_spoiled(edit self, rows: Size) {
+  if rows > 0 { @record_label(:spoiled(rows)) }
+}
+
+// A serial number is used up only here, in the change that puts it on a good label. So no fault,
+// cancellation or crash has anything to give back.
+fn State.record_label(edit self, outcome: Outcome) {
+  id = @queue.first() else panic("a label belongs to the first batch in the queue")
+  var batch = @queued_batch(id), serial: Serial? = none
+  if batch.counter is some(name) {
+    var counter = @counters.get(name) else panic("a counter is never removed")
+    serial = Serial { counter: name, number: counter.next }
+    if outcome is :good {
+      counter.advance()
+      @counters.put(name, counter)
+    }
+  }
+
+  @labels.insert((id, batch.labels_out() + 1), Label { outcome, position: batch.good + 1, serial })
+  if outcome is :good { batch.good += 1 } else { batch.spoiled += 1 }
+  if batch.owed() == 0 { _ = @queue.remove(0) }
+  @batches.put(id, batch)
+}
+
+// ## Labels
+
+// A serial number as it's printed.
+pub fn State.format_serial(self, serial: Serial) -> Text {
+  counter = @counters.get(serial.counter) else panic("a counter is never removed")
+  counter.format(serial.number)
+}
