@@ -1,4 +1,5 @@
 // A batch is one request for labels.
+import ./bitmap { Bitmap }
 import ./content { Filling }
 import ./geometry { Extent }
 import ./layout { Layout }
@@ -36,6 +37,12 @@ pub type Outcome = good | spoiled(rows: Size)
 // A label that has come out of the printer. Its dots are drawn when it's fetched. A spoiled label
 // has the position and the serial number that it would have had, which the next one takes over.
 pub data Label { outcome: Outcome, position: Int, serial: Serial? }
+
+pub fn Label.draw(self, layout: Layout) -> Bitmap {
+  var dots = layout.draw()
+  if @outcome is :spoiled(rows) { dots.erase_from(rows) }
+  dots
+}
 
 // A batch's labels are numbered from 1 as they come out, whether they're good or spoiled.
 pub type LabelKey = (BatchId, Int)

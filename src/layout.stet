@@ -26,7 +26,7 @@ spec fn Shape.fits(self, room: Extent) -> Bool {
 
 data Placed { frame: Frame, shape: Shape }
 
-pub type Layout { extent: Extent, fields: List<Placed> }
+pub type Layout { pub readonly extent: Extent, fields: List<Placed> }
   // Every field's area is on the label, and all of its content fits in that area.
   claim every field in @fields {
     field.frame.area.is_within(@extent) and field.shape.fits(field.frame.room())

@@ -271,3 +271,40 @@ test "printing stops while the disk is full, and goes on by itself" {
     expect send("LABELS 1") == "OK 1\n1 good position=1 serial=1"
   })
 }
+
+// ## Fetching labels
+
+test "a label shows its own number, and the template as it was when the batch was accepted" {
+  with_server(() => {
+    expect send("COUNTER n 09\nTEMPLATE t 23 9\nTEXT 0 0 23 9 \{to}\{#n}\{#}\nEND") == "OK\nOK"
+    expect send("PRINT t 2 to=p\nTEMPLATE t 9 9\nEND\nDELETE t") == "OK 1\nOK\nOK"
+    expect send("LABEL 1 1") == "ERR missing batch 1 has no label 1"
+    expect send("OPEN\nLOAD 23 9 2\nCLOSE") == "OK\nOK\nOK"
+    wait(1s)
+    expect send("LABEL 1 2") == """
+      OK 9 size=23x9 good position=2 serial=10
+      ........#....###...###.
+      .......##...#...#.#...#
+      ####....#...#..##.....#
+      #...#...#...#.#.#....#.
+      #...#...#...##..#...#..
+      #...#...#...#...#..#...
+      ####...###...###..#####
+      #......................
+      #......................
+      """
+  })
+}
+
+test "a spoiled label is blank from the row where it was stopped" {
+  with_server(() => {
+    expect send("TEMPLATE solid 80 200\nBOX 0 0 80 200 line=40\nEND") == "OK"
+    load_roll(1)
+    expect send("PRINT solid 1") == "OK 1"
+    wait(150ms)
+    expect send("JAM") == "OK"
+    rows = List.filled(40, "#".repeat(80)) + List.filled(160, ".".repeat(80))
+    expect send("LABEL 1 1")
+      == "OK 200 size=80x200 spoiled position=1 serial=none rows=40\n{rows.join("\n")}"
+  })
+}

@@ -1,12 +1,12 @@
 // Parses a request. README.md lists the commands.
-import ./batches { BatchId, Quantity }
+import ./batches { BatchId, LabelKey, Quantity }
 import ./counters { Counter }
 import ./mechanism { Action, Roll, RollSize }
 import ./rejection { Rejection }
 import ./templates { Template }
 import ./words { Name, Settings, parse_extent, parse_name, parse_number }
 
-pub type Request = query(Query) | command(Command)
+pub type Request = query(Query) | fetch(LabelKey) | command(Command)
 
 // A request that only reads.
 pub type Query = status | counters | templates | batches | batch(BatchId) | labels(BatchId)
@@ -27,6 +27,7 @@ table usage(command: Str) -> Str? {
   "DELETE"                               => "template"
   "PRINT"                                => "template quantity name=value..."
   "BATCH" or "CANCEL" or "LABELS"        => "batch"
+  "LABEL"                                => "batch number"
   "LOAD"                                 => "width height labels"
   "COUNTERS" or "TEMPLATES" or "BATCHES" or "STATUS" => "no arguments"
   "OPEN" or "CLOSE" or "JAM" or "RUNOUT" => "no arguments"
@@ -57,6 +58,7 @@ pub fn parse(line: [u8], body: [List<u8>]) -> Request {
     ["BATCHES"] => :query(:batches)
     ["BATCH", id] => :query(:batch(parse_number(id)))
     ["LABELS", id] => :query(:labels(parse_number(id)))
+    ["LABEL", id, number] => :fetch((parse_number(id), parse_number(number)))
     ["STATUS"] => :query(:status)
     ["OPEN"] => :command(:handle(:open))
     ["CLOSE"] => :command(:handle(:close))

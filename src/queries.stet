@@ -45,7 +45,7 @@ fn describe_batch(id: BatchId, batch: Batch) -> Text {
   "{id} {stage} template={batch.template} {counts}"
 }
 
-fn describe_label(state: State, label: Label) -> Text {
+pub fn describe_label(state: State, label: Label) -> Text {
   serial = label.serial.map(it => state.format_serial(it)) else "none"
   match label.outcome {
     :good => "good position={label.position} serial={serial}"

@@ -3,7 +3,7 @@ import server/saved_state
 import server/store
 import ./batches { Batch, BatchId, Design, Label, LabelKey, Outcome, Quantity, Serial }
 import ./counters { Counter }
-import ./layout
+import ./layout { Layout }
 import ./mechanism { Action, Mechanism }
 import ./rejection { Rejection }
 import ./templates { Template }
@@ -162,6 +162,21 @@ fn State.record_label(edit self, outcome: Outcome) {
 }
 
 // ## Labels
+
+pub fn State.label(self, key: LabelKey) -> Label {
+  (id, number) = key
+  _ = @batch(id)
+  @labels.get(key) else fail Rejection(:missing, "batch {id} has no label {number}")
+}
+
+// What a label shows, or would have if it hadn't been spoiled.
+pub fn State.lay_out(self, id: BatchId, label: Label) -> Layout {
+  design = @designs.get(id) else panic("a design is kept as long as its batch")
+  serial = label.serial.map(it => @format_serial(it)) else ""
+  design.lay_out(serial, label.position) catch _ {
+    panic("the batch was accepted, so its labels fit")
+  }
+}
 
 // A serial number as it's printed.
 pub fn State.format_serial(self, serial: Serial) -> Text {

@@ -1,11 +1,13 @@
 // Handles one connection. A write gets its reply only once it's on disk, and a read sees only
 // what's on disk.
+import cores
 import error
 import net
 import server/listener
 import server/rules
+import ./batches { LabelKey }
 import ./commands
-import ./protocol { Request }
+import ./protocol { Command, Request }
 import ./queries
 import ./rejection { Rejection }
 import ./state { database }
@@ -49,21 +51,40 @@ fn read_body(edit connection: listener.Connection) -> List<List<u8>> {
 }
 
 fn respond(edit connection: listener.Connection, request: Request) {
-  reply = match request {
-    :query(query) => queries.run(database.state(), query)
-    :command(command) => {
-      database.change(
-        rules.no_caller(),
-        (state, _) => commands.run(edit state, command),
-      ) catch error.Error(failure) {
-        Log.line("can't save a change: {failure}")
-        if failure.had_no_effect() { fail Rejection(:down, "the change couldn't be saved") }
-        fail Rejection(:unsure, "the change may or may not have been saved")
-      }
-    }
+  match request {
+    :query(query) => connection.send("{queries.run(database.state(), query)}\n")
+    :fetch(key) => send_label(edit connection, key)
+    :command(command) => connection.send("{run_command(command)}\n")
   }
+}
 
-  connection.send("{reply}\n")
+fn run_command(command: Command) -> Text {
+  database.change(
+    rules.no_caller(),
+    (state, _) => commands.run(edit state, command),
+  ) catch error.Error(failure) {
+    Log.line("can't save a change: {failure}")
+    if failure.had_no_effect() { fail Rejection(:down, "the change couldn't be saved") }
+    fail Rejection(:unsure, "the change may or may not have been saved")
+  }
+}
+
+fn send_label(edit connection: listener.Connection, key: LabelKey) {
+  state = database.state()
+  label = state.label(key)
+  layout = state.lay_out(key.0, label)
+  extent = layout.extent
+  heading = "OK {extent.height} size={extent.describe()} {queries.describe_label(state, label)}\n"
+
+  // A large, crowded label takes long enough to draw that it would hold up the paper.
+  connection.reserve_memory(extent.width * extent.height)
+  dots = cores.compute(() => Frozen.of(label.draw(layout))) else fail listener.EndReason.full
+
+  connection.send(heading)
+  for row in dots.rows {
+    connection.send(row)
+    connection.send("\n")
+  }
 }
 
 // The listener calls this whenever a connection ends, unless handle_connection returned normally.
