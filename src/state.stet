@@ -13,6 +13,10 @@ const max_counters = 10_000
 const max_templates = 1_000
 const max_queue_size = 100
 
+// Past either of these, the oldest batches that have ended are forgotten.
+const batches_to_keep = 1_000
+const labels_to_keep = 100_000
+
 pub type State {
   pub readonly mechanism: Mechanism = Mechanism.new(),
   pub readonly counters: store.Table<Name, Counter> = store.Table(),
@@ -88,6 +92,7 @@ pub fn State.submit(edit self, name: Name, quantity: Quantity, values: Settings)
   design.check(serial, quantity)
   if @queue.size >= max_queue_size { fail Rejection(:full, "too many batches are waiting") }
 
+  if @batches.size() >= batches_to_keep { @forget_oldest_batch() }
   @last_batch += 1
   id = @last_batch
   @batches.insert(id, Batch { template: name, stock: design.template.extent, counter, quantity })
@@ -114,6 +119,15 @@ pub fn State.cancel(edit self, id: BatchId) {
   if @queue.first() == id { @record_spoiled(@mechanism.spoil()) }
   @batches.put(id, Batch { ..@queued_batch(id), is_canceled: true })
   @queue.retain(other => other != id)
+}
+
+// Forgets the oldest batch that has ended, with its labels. Their serial numbers stay used.
+fn State.forget_oldest_batch(edit self) {
+  oldest = @batches.all().limit(@queue.size + 1).keys()
+  id = oldest.first_where(it => not @queue.has(it)) else return
+  @batches.remove(id)
+  @designs.remove(id)
+  _ = @labels.remove_range(:under(id))
 }
 
 // ## Paper
@@ -144,6 +158,8 @@ fn State.record_spoiled(edit self, rows: Size) {
 // A serial number is used up only here, in the change that puts it on a good label. So no fault,
 // cancellation or crash has anything to give back.
 fn State.record_label(edit self, outcome: Outcome) {
+  if @labels.size() >= labels_to_keep { @forget_oldest_batch() }
+
   id = @queue.first() else panic("a label belongs to the first batch in the queue")
   var batch = @queued_batch(id), serial: Serial? = none
   if batch.counter is some(name) {
