@@ -1,4 +1,6 @@
 // The printer's memory, which is saved after every change.
+part safeguards
+
 import server/saved_state
 import server/store
 import ./batches { Batch, BatchId, Design, Label, LabelKey, Outcome, Quantity, Serial }
@@ -31,10 +33,6 @@ pub type State {
 pub State is store.Tables
 
 pub const database = saved_state.Database<State>.new()
-
-pub State is saved_state.Stored {
-  fn rules(_before: State, _after: State, edit _tx: saved_state.Tx) {}
-}
 
 // ## Counters
 
@@ -92,12 +90,12 @@ pub fn State.submit(edit self, name: Name, quantity: Quantity, values: Settings)
   design.check(serial, quantity)
   if @queue.size >= max_queue_size { fail Rejection(:full, "too many batches are waiting") }
 
-  if @batches.size() >= batches_to_keep { @forget_oldest_batch() }
   @last_batch += 1
   id = @last_batch
   @batches.insert(id, Batch { template: name, stock: design.template.extent, counter, quantity })
   @designs.insert(id, design)
   @queue.push(id)
+  if @batches.size() > batches_to_keep { @forget_oldest_batch() }
   id
 }
 

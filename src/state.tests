@@ -44,3 +44,53 @@ test "old labels make room for new ones, a batch at a time" {
   expect state.label((1, 1)) fails Rejection { reason: :missing, .. }
   expect state.label((11, 1)).serial?.number == 100_001
 }
+
+// ## The safeguards, which these tests break on purpose
+
+// Returns the rule that an edit breaks, on a printer that has printed the first of three labels.
+fn broken_rule(is_open: Bool = false, make_edit: fn(edit State) fails Rejection) -> Text {
+  var before = ready_printer()
+  _ = before.submit("t", 3, Map())
+  before.feed(stock.height)
+  if is_open { before.handle(:open) }
+
+  var after = copy before, tx = saved_state.fake_tx("", Moment.epoch())
+  make_edit(edit after)
+  saved_state.run_rules(before, after, edit tx)
+  tx.broken_rule.map(rule => "{rule.text()}") else "none"
+}
+
+test "a label can't be changed, or come out of turn" {
+  spoiled = Label { outcome: :spoiled(1), position: 1, serial: none }
+  expect broken_rule(make_edit: state => state.labels.put((1, 1), spoiled))
+    == "labels and designs never change"
+  expect broken_rule(make_edit: state => state.labels.put((1, 3), spoiled))
+    == "labels come out one at a time"
+}
+
+test "nothing can print with the head open" {
+  expect broken_rule(is_open: false, state => state.record_label(:good)) == "none"
+  expect broken_rule(is_open: true, state => state.record_label(:good))
+    == "nothing prints through a fault"
+}
+
+test "a serial number can't be repeated, left off or skipped" {
+  serial = each(some(Serial { counter: "n", number: 1 }), none)
+  expect "a good label is counted" == broken_rule(make_edit: state => {
+    state.feed(stock.height)
+    state.labels.put((1, 2), Label { outcome: :good, position: 2, serial })
+  })
+
+  expect "only a good label moves a counter" == broken_rule(make_edit: state => {
+    _ = state.counters.update("n", counter => counter.advance())
+  })
+
+  expect "only a good label moves a counter"
+    == broken_rule(make_edit: state => state.counters.remove("n"))
+}
+
+test "a batch can't count a label that wasn't printed" {
+  expect "only a good label fills a batch" == broken_rule(make_edit: state => {
+    _ = state.batches.update(1, batch => { batch.good += 1 })
+  })
+}

@@ -1,0 +1,119 @@
+// The rules that every change to the State has to follow, whichever command made it. Each is
+// proved, and is also tested before a change is saved. They call none of the code that they judge.
+part of state
+
+pub State is saved_state.Stored {
+  fn rules(before: State, after: State, edit tx: saved_state.Tx) {
+    fixed = tx.keeps_rule("labels and designs never change", history_is_fixed(before, after))
+    proved require fixed
+
+    safe = tx.keeps_rule("nothing prints through a fault", prints_safely(before, after))
+    proved require safe
+
+    in_turn = tx.keeps_rule("labels come out one at a time", labels_are_in_turn(before, after))
+    proved require in_turn
+
+    counted = tx.keeps_rule("a good label is counted", good_label_is_counted(before, after))
+    proved require counted
+
+    no_gaps = tx.keeps_rule("only a good label moves a counter", counters_are_exact(before, after))
+    proved require no_gaps
+
+    no_short = tx.keeps_rule("only a good label fills a batch", batches_are_exact(before, after))
+    proved require no_short
+
+    if not tx.skips_proof {
+      proved require if before.has_unique_serials() { after.has_unique_serials() }
+    }
+  }
+}
+
+// ## The harm that mustn't happen
+
+// No two good labels have the same serial number, and no counter will come to one that's used.
+spec fn State.has_unique_serials(self) -> Bool {
+  every key: LabelKey {
+    if @good_serial(key) is some(serial) {
+      @counters.row(serial.counter) is some(counter)
+        and serial.number < counter.next
+        and every other: LabelKey { other == key or @good_serial(other) != serial }
+    }
+  }
+}
+
+spec fn State.good_serial(self, key: LabelKey) -> Serial? {
+  if @labels.row(key) is some(label) and label.outcome is :good { label.serial } else { none }
+}
+
+pub proof fn new_printer_has_unique_serials() { claim State {}.has_unique_serials() }
+
+// ## What one change may do
+
+// Old rows may be forgotten, but not edited.
+fn history_is_fixed(before: State, after: State) -> Bool {
+  after.labels.all_changes(before.labels, (_, was, now) => was is none or now is none or was == now)
+    and after.designs.all_changes(before.designs, (_, was, now) => {
+      was is none or now is none or was == now
+    })
+}
+
+fn prints_safely(before: State, after: State) -> Bool {
+  has_printed = after.mechanism.rows_done > before.mechanism.rows_done
+    or new_good_label(before, after) is not none
+  if not has_printed { return true }
+
+  batch = first_in_queue(before) else return false
+  roll = before.mechanism.roll else return false
+  not before.mechanism.is_open and not before.mechanism.is_jammed and roll.stock == batch.stock
+}
+
+// This lets the other rules look in one place for a new label.
+fn labels_are_in_turn(before: State, after: State) -> Bool {
+  after.labels.all_changes(before.labels, (key, was, _) => {
+    was is not none or key == next_label_key(before)
+  })
+}
+
+// It counts toward its batch, and takes the next number of the batch's counter, if there is one.
+fn good_label_is_counted(before: State, after: State) -> Bool {
+  label = new_good_label(before, after) else return true
+  batch = first_in_queue(before) else return false
+  if after.batches.get(before.queue[0])?.good != batch.good + 1 { return false }
+  if label.serial?.counter != batch.counter { return false }
+
+  serial = label.serial else return true
+  was = before.counters.get(serial.counter) else return false
+  now = after.counters.get(serial.counter) else return false
+  serial.number == was.next and now.next == was.next + 1
+}
+
+fn counters_are_exact(before: State, after: State) -> Bool {
+  used = new_good_label(before, after)?.serial?.counter
+  after.counters.all_changes(before.counters, (name, was, now) => {
+    old_counter = was else return true
+    counter = now else return false
+    counter.digits == old_counter.digits and (counter.next == old_counter.next or name == used)
+  })
+}
+
+fn batches_are_exact(before: State, after: State) -> Bool {
+  filled = if new_good_label(before, after) is none { none } else { before.queue.first() }
+  after.batches.all_changes(before.batches, (id, was, now) => {
+    batch = now else return true
+    old_batch = was else return batch.good == 0
+    batch.quantity == old_batch.quantity and (batch.good == old_batch.good or id == filled)
+  })
+}
+
+fn first_in_queue(state: State) -> Batch? { state.batches.get(try state.queue.first()) }
+
+fn next_label_key(state: State) -> LabelKey? {
+  batch = try first_in_queue(state)
+  (state.queue[0], batch.good + batch.spoiled + 1)
+}
+
+fn new_good_label(before: State, after: State) -> Label? {
+  key = try next_label_key(before)
+  label = try after.labels.get(key)
+  if label.outcome is :good and not before.labels.has(key) { label } else { none }
+}
