@@ -1,4 +1,5 @@
 // These tests run the real main on a simulated network, disk and clock.
+import sim
 import tasks
 import server/scenarios {
   checkpoint, power_loss, send_sigterm, set_disk_fault, start, wait, write_bytes,
@@ -306,5 +307,81 @@ test "a spoiled label is blank from the row where it was stopped" {
     rows = List.filled(40, "#".repeat(80)) + List.filled(160, ".".repeat(80))
     expect send("LABEL 1 1")
       == "OK 200 size=80x200 spoiled position=1 serial=none rows=40\n{rows.join("\n")}"
+  })
+}
+
+// ## Many things at once
+
+// The serial numbers of the good labels, in the order that they came out.
+fn good_serials(batches: Int) -> List<Text> {
+  lines = List
+    .filled_by(batches, i => send_on("reader", "LABELS {i + 1}"))
+    .join("\n")
+    .lines()
+    .map(line => copy line)
+  lines.filter(line => line.contains(" good ")).map(line => copy (line.cut_last('=').1 else ""))
+}
+
+test "clients that print while others cause faults get each serial number once" {
+  with_server(() => {
+    add_tag("1")
+    load_roll(3)
+    simulate(only: [], () => {
+      _ = tasks.all(
+        () => tasks.map_index(3, i => send_on("client-{i}", "PRINT tag 2 to=A")),
+        () => tasks.map(["JAM", "RUNOUT", "OPEN"], fault => {
+          wait(Duration.from_ms(Sim.below(3000)))
+          _ = send_on(fault, fault)
+          wait(300ms)
+          send_on(fault, "OPEN\nLOAD 80 200 2\nCLOSE")
+        }),
+      )
+    })
+
+    load_roll(9)
+    wait(10s)
+    expect good_serials(3) == ["1", "2", "3", "4", "5", "6"]
+  })
+}
+
+// This runs many times, each with a different fault inside `simulate`: a crash, a power loss, a
+// full disk or a failed sync, at each write and sync in turn.
+test "whatever fails, a confirmed batch is printed, and each serial number is used once" {
+  with_server(() => {
+    expect send("COUNTER n 1\nTEMPLATE t 9 40\nTEXT 0 0 9 9 \{#n}\nEND") == "OK\nOK"
+    expect send("OPEN\nLOAD 9 40 9\nCLOSE") == "OK\nOK\nOK"
+    reply = simulate(() => {
+      confirmation = send("PRINT t 2")
+      wait(200ms)
+      _ = send_on("operator", "JAM\nOPEN\nCLOSE")
+      wait(300ms)
+      confirmation
+    })
+
+    expect send_on("after", "OPEN\nCLOSE") == "OK\nOK"
+    was_kept = send_on("after", "BATCH 1").starts_with("OK")
+    expect was_kept or reply != "OK 1"
+    expect send_on("after", "PRINT t 1") == if was_kept { "OK 2" } else { "OK 1" }
+    wait(5s)
+    power_loss()
+    start([])
+    expect good_serials(2) == if was_kept { ["1", "2", "3"] } else { ["1"] }
+  })
+}
+
+test "a shutdown doesn't wait for a batch, which goes on after the restart" {
+  with_server(() => {
+    add_tag("1")
+    load_roll(9)
+    expect send("PRINT tag 3 to=A") == "OK 1"
+    wait(1350ms)
+    since = checkpoint()
+    send_sigterm()
+    expect since.exit_codes() == [0]
+    expect checkpoint().at - since.at < 1000
+
+    start([])
+    wait(5s)
+    expect send_on("after", "BATCH 1") == "OK 1 done template=tag quantity=3 good=3 spoiled=0"
   })
 }

@@ -34,6 +34,8 @@ pub State is store.Tables
 
 pub const database = saved_state.Database<State>.new()
 
+pub fn State.new() -> State { State {} }
+
 // ## Counters
 
 // A counter is never replaced or removed, since its numbers could then be printed again.
