@@ -20,6 +20,7 @@ pub const options: listener.Options = listener.Options {
   idle_timeout: 5m,
   shutdown_timeout: 4s,
   files_per_connection: 0,
+  memory_per_connection: 4 * max_body_size,
 }
 
 pub fn handle_connection(edit connection: listener.Connection) {
