@@ -17,3 +17,17 @@ SPEC.md is a short brief, so these were decided without the owner.
 6. What the printer has confirmed is still there after a crash or a restart.
 
 ## Other rules
+- Batches print in the order they were accepted. One that needs other stock holds up those behind it, until the stock is loaded or it's canceled.
+- The right stock has exactly the template's width and height.
+- A serial number is taken when a good label comes out, so canceling a batch leaves no gap. A batch is refused if its counter couldn't cover both it and the batches that are waiting.
+- A template can use only one counter, in any number of fields, and that counter has to exist when the template is stored.
+- A field with no placeholders is checked when its template is stored, and the others at each `PRINT`. Only the first field that doesn't fit is reported.
+- `PRINT` has to give just the values that its template names. A value can be empty, but a barcode can't.
+- A word is never split across lines. Spaces at the start and the end of a line are dropped.
+- A box's line is drawn inside its area, and can be up to half of the shorter side, rounded up, which makes it solid.
+- A new printer has no roll. Paper can't jam while the head is open. A spoiled label uses up a label of the roll.
+- The paper moves in steps of a tenth of a second, or a row if that takes longer, and a fault stops it at the last whole step. A restart isn't a fault: the label under the head goes on from that step.
+- While its progress can't be saved, the paper doesn't move, though `STATUS` still says `printing`.
+- Past 1,000 batches or 100,000 labels, the oldest batch that has ended is forgotten, along with its labels.
+- Blank lines are ignored. A connection is closed after five idle minutes.
+- The limits are 2,400 dots a side, 10,000 labels a batch, 1,000,000 labels a roll, 18 digits a serial number, 100 waiting batches, 1,000 templates and 10,000 counters. A name has up to 64 letters, digits, `_` or `-`. A line has up to 4,096 bytes, and so does a field's text once it's filled in. A template has up to 100 fields in 16,384 bytes.

@@ -166,6 +166,7 @@ fn State.record_label(edit self, outcome: Outcome) {
     var counter = @counters.get(name) else panic("a counter is never removed")
     serial = Serial { counter: name, number: counter.next }
     if outcome is :good {
+      // allow(slow-guard): the loop only raises 10 to the number of digits.
       counter.advance()
       @counters.put(name, counter)
     }
