@@ -273,6 +273,73 @@ test "printing stops while the disk is full, and goes on by itself" {
   })
 }
 
+// ## Speed
+
+// At this speed the template dot, which has one row, takes a single step of a second.
+fn with_slow_server(scenario: fn()) {
+  scenarios.run(main, settings: ["--listen", "127.0.0.1:8090", "--speed", "1"], () => {
+    expect send("TEMPLATE dot 1 1\nEND\nOPEN\nLOAD 1 1 9\nCLOSE") == "OK\nOK\nOK\nOK"
+    scenario()
+  })
+}
+
+// Expects the batch's label to come out between 0.95 s and 1.05 s after the last request.
+fn expect_label_in_a_second(batch: Int) {
+  wait(850ms)
+  expect send("LABELS {batch}") == "OK 0"
+  expect send("LABELS {batch}") == "OK 1\n1 good position=1 serial=none"
+}
+
+test "a new batch gets none of the time that was spent on a canceled one" {
+  with_slow_server(() => {
+    expect send("PRINT dot 1") == "OK 1"
+    expect send("CANCEL 1") == "OK"
+    wait(700ms)
+    expect send("PRINT dot 1") == "OK 2"
+    expect_label_in_a_second(2)
+  })
+}
+
+test "a waiting batch starts when the one ahead of it is canceled" {
+  with_slow_server(() => {
+    expect send("PRINT dot 1\nPRINT dot 1") == "OK 1\nOK 2"
+    wait(500ms)
+    expect send("CANCEL 1") == "OK"
+    expect_label_in_a_second(2)
+  })
+}
+
+test "a step that a fault interrupts starts again once the fault is cleared" {
+  with_slow_server(() => {
+    expect send("PRINT dot 1") == "OK 1"
+    expect send(each("OPEN", "JAM", "RUNOUT")) == "OK"
+    wait(500ms)
+    expect send("OPEN\nLOAD 1 1 9\nCLOSE") == "OK\nOK\nOK"
+    expect_label_in_a_second(1)
+  })
+}
+
+test "a step that ends while a cancellation is being saved isn't given to the next batch" {
+  with_slow_server(() => {
+    expect send("PRINT dot 1\nPRINT dot 1") == "OK 1\nOK 2"
+    wait(850ms)
+    set_disk_fault(:slow(100ms))
+    expect send("CANCEL 1") == "OK"
+    set_disk_fault(:ok)
+    expect_label_in_a_second(2)
+  })
+}
+
+test "requests that leave the label under the head alone don't slow it down" {
+  with_slow_server(() => {
+    expect send("PRINT dot 1") == "OK 1"
+    wait(500ms)
+    expect send("PRINT dot 1\nCANCEL 2\nCLOSE\nDELETE dot") == "OK 2\nOK\nOK\nOK"
+    wait(350ms)
+    expect send("LABELS 1") == "OK 1\n1 good position=1 serial=none"
+  })
+}
+
 // ## Fetching labels
 
 test "a label shows its own number, and the template as it was when the batch was accepted" {

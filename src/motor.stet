@@ -1,7 +1,7 @@
 // Moves the paper at a finite speed. This is the only part of the printer that knows about time.
 import tasks
 import server/rules
-import ./state { database }
+import ./state { Work, database }
 
 // In rows of dots a second.
 pub type Speed = Int where 1 <= it <= 1_000_000
@@ -27,22 +27,37 @@ pub fn run(speed: Speed) {
 }
 
 fn wait_for_work() {
-  news = database.watch(state => state.rows_to_print() > 0)
+  news = database.watch(state => state.work() is not none)
   _ = news.key.wait_until(forever, () => news.is_due())
 }
 
-// A step's time is spent before its rows are printed. A fault may come meanwhile, which `feed`
-// sees.
+// A step's time is spent before its rows are printed, and counts only for the work that it was
+// spent on. So if a fault or a cancellation comes meanwhile, this returns without printing those
+// rows.
 fn print_until_stopped(speed: Speed) {
-  var step_began = Clock.monotonic()
-  loop {
-    rows = min(database.state().rows_to_print(), speed.ceil_div(steps_per_second))
-    if rows == 0 { return }
+  var next_work = database.state().work(), step_began = Clock.monotonic()
+  while next_work is some(work) {
+    rows = min(work.rows_left, speed.ceil_div(steps_per_second))
+    if not keep_at(work, until: step_began + 1s * rows / speed) { return }
 
     // Saving one step counts toward the time of the next, or it would slow the paper down.
-    time_left = 1s * rows / speed - (Clock.monotonic() - step_began)
-    if tasks.sleep(max(time_left, 0s)) is not :woke { return }
     step_began = Clock.monotonic()
-    database.change(rules.no_caller(), (state, _) => state.feed(rows))
+    next_work = database.change(rules.no_caller(), (state, _) => {
+      if state.work() != work { return none }  // `keep_at` can't see a change until it's saved.
+      state.feed(rows)
+      state.work()
+    })
   }
+}
+
+// Waits until a step's end. Returns false as soon as the work changes or the server shuts down.
+fn keep_at(work: Work, until: MonotonicTime) -> Bool {
+  while tasks.may_wait() and database.state().work() == work {
+    time_left = until - Clock.monotonic()
+    if time_left <= 0s { return true }
+    news = database.watch(state => state.work() != work)
+    _ = news.key.wait_until(time_left, () => news.is_due())
+  }
+
+  false
 }

@@ -134,13 +134,16 @@ fn State.forget_oldest_batch(edit self) {
 
 pub fn State.handle(edit self, action: Action) { @record_spoiled(@mechanism.handle(action)) }
 
-// How many more rows the current label needs, or 0 if nothing can print.
-pub fn State.rows_to_print(self) -> Int {
-  batch = @current_batch() else return 0
-  if @mechanism.obstacle(batch.stock) is none {
-    batch.stock.height - @mechanism.rows_done
-  } else {
-    0
+// The label under the head, and how many more rows it needs.
+pub data Work { label: LabelKey, rows_left: Int }
+
+// Returns none if nothing can print.
+pub fn State.work(self) -> Work? {
+  batch = try @current_batch()
+  if @mechanism.obstacle(batch.stock) is not none { return none }
+  Work {
+    label: (@queue[0], batch.labels_out() + 1),
+    rows_left: batch.stock.height - @mechanism.rows_done,
   }
 }
 
