@@ -1,5 +1,6 @@
 // The rules that every change to the State has to follow, whichever command made it. Each is
-// proved, and is also tested before a change is saved. They call none of the code that they judge.
+// proved, and is also tested before a change is saved. They call none of the code that they judge,
+// apart from `Template.counter`, which has claims of its own.
 part of state
 
 pub State is saved_state.Stored {
@@ -21,6 +22,15 @@ pub State is saved_state.Stored {
 
     no_short = tx.keeps_rule("only a good label fills a batch", batches_are_exact(before, after))
     proved require no_short
+
+    copied = tx.keeps_rule("a new batch is its template's", new_batches_match(before, after))
+    proved require copied
+
+    as_asked = tx.keeps_rule("a batch stays as it was asked for", orders_are_fixed(before, after))
+    proved require as_asked
+
+    whole = tx.keeps_rule("a batch that's kept is kept whole", batches_stay_whole(before, after))
+    proved require whole
 
     if not tx.skips_proof {
       proved require if before.has_unique_serials() { after.has_unique_serials() }
@@ -103,6 +113,39 @@ fn batches_are_exact(before: State, after: State) -> Bool {
     old_batch = was else return batch.good == 0
     batch.quantity == old_batch.quantity and (batch.good == old_batch.good or id == filled)
   })
+}
+
+// The rules above trust a batch's stock and counter, and this is where those come from.
+fn new_batches_match(before: State, after: State) -> Bool {
+  after.batches.all_changes(before.batches, (id, was, now) => {
+    if was is not none { return true }
+    batch = now else return true
+    design = after.designs.get(id) else return false
+    before.templates.get(batch.template) == design.template
+      and batch.stock == design.template.extent
+      and batch.counter == design.template.counter()
+  })
+}
+
+fn orders_are_fixed(before: State, after: State) -> Bool {
+  after.batches.all_changes(before.batches, (_, was, now) => {
+    old_batch = was else return true
+    batch = now else return true
+    batch.template == old_batch.template
+      and batch.stock == old_batch.stock
+      and batch.counter == old_batch.counter
+      and (batch.is_canceled or not old_batch.is_canceled)
+  })
+}
+
+// A label or a design goes only when its batch does.
+fn batches_stay_whole(before: State, after: State) -> Bool {
+  after.labels.all_changes(before.labels, (key, _, now) => {
+    now is not none or not after.batches.has(key.0)
+  })
+    and after.designs.all_changes(before.designs, (id, _, now) => {
+      now is not none or not after.batches.has(id)
+    })
 }
 
 fn first_in_queue(state: State) -> Batch? { state.batches.get(try state.queue.first()) }

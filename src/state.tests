@@ -94,3 +94,28 @@ test "a batch can't count a label that wasn't printed" {
     _ = state.batches.update(1, batch => { batch.good += 1 })
   })
 }
+
+// Each of these would have a batch print on the wrong stock, or with the wrong numbers.
+fn falsify(edit batch: Batch) {
+  match each(0..3) {
+    0 => batch.stock.height += 1
+    1 => batch.counter = none
+    else => batch.template = "other"
+  }
+}
+
+test "a batch's stock and counter are its template's, from first to last" {
+  expect "a new batch is its template's" == broken_rule(make_edit: state => {
+    id = state.submit("t", 1, Map())
+    _ = state.batches.update(id, falsify)
+  })
+
+  expect "a batch stays as it was asked for"
+    == broken_rule(make_edit: state => { _ = state.batches.update(1, falsify) })
+}
+
+test "a batch that's kept can't lose a label or its design" {
+  rule = "a batch that's kept is kept whole"
+  expect broken_rule(make_edit: state => state.labels.remove((1, 1))) == rule
+  expect broken_rule(make_edit: state => state.designs.remove(1)) == rule
+}

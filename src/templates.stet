@@ -33,12 +33,30 @@ pub fn Template.value_names(self) -> Set<Name> {
 }
 
 fn Template.counters(self) -> Set<Name> {
+  claim every name: Name { result.has(name) == @shows_serial_of(name) }
+
   pieces = @fields.flat_map(field => field.pieces())
   Set.of(pieces.filter_map(piece => if piece is :serial(name) { some(name) } else { none }))
 }
 
+pub spec fn Template.shows_serial_of(self, counter: Name) -> Bool {
+  any field in @fields {
+    match field.ink {
+      :text(content, _) | :bars(content, _) => content.pieces.has(:serial(counter))
+      :box(_) => false
+    }
+  }
+}
+
 // The counter that gives each label its serial number.
-pub fn Template.counter(self) -> Name? { @counters().keys().first() }
+pub fn Template.counter(self) -> Name? {
+  claim if result is some(name) { @shows_serial_of(name) }
+  claim if result is none {
+    every name: Name { not @shows_serial_of(name) }
+  }
+
+  @counters().keys().first()
+}
 
 // Says which field a rejection is about. Fields are numbered from 1.
 pub fn in_field(index: Size, rejection: Rejection) -> Rejection {
@@ -47,6 +65,13 @@ pub fn in_field(index: Size, rejection: Rejection) -> Rejection {
 
 // Each line is a field.
 pub fn parse(extent: Extent, lines: [List<u8>]) -> Template {
+  // Every serial number in it comes from the one counter.
+  claim if succeeds {
+    every name: Name {
+      if result.shows_serial_of(name) { result.counter() == name }
+    }
+  }
+
   var template = Template { extent, fields: [] }
   for index, line in lines {
     template.fields.push(parse_field(line) catch rejection { fail in_field(index, rejection) })
