@@ -32,30 +32,21 @@ pub State is saved_state.Stored {
     whole = tx.keeps_rule("a batch that's kept is kept whole", batches_stay_whole(before, after))
     proved require whole
 
+    // These rest on the queue's being right beforehand.
+    served = owed_batches_stay(before, after)
+    tx.guard_rule("a batch stays until it's done or canceled", served)
+
+    in_order = queue_follows_batches(before, after)
+    tx.guard_rule("the queue has the waiting batches, in order", in_order)
+
     if not tx.skips_proof {
+      proved require if before.has_fair_queue() { served }
+      proved require if before.has_fair_queue() { in_order }
+      proved require if before.has_fair_queue() { after.has_fair_queue() }
       proved require if before.has_unique_serials() { after.has_unique_serials() }
     }
   }
 }
-
-// ## The harm that mustn't happen
-
-// No two good labels have the same serial number, and no counter will come to one that's used.
-spec fn State.has_unique_serials(self) -> Bool {
-  every key: LabelKey {
-    if @good_serial(key) is some(serial) {
-      @counters.row(serial.counter) is some(counter)
-        and serial.number < counter.next
-        and every other: LabelKey { other == key or @good_serial(other) != serial }
-    }
-  }
-}
-
-spec fn State.good_serial(self, key: LabelKey) -> Serial? {
-  if @labels.row(key) is some(label) and label.outcome is :good { label.serial } else { none }
-}
-
-pub proof fn new_printer_has_unique_serials() { claim State {}.has_unique_serials() }
 
 // ## What one change may do
 
@@ -147,6 +138,27 @@ fn batches_stay_whole(before: State, after: State) -> Bool {
       now is not none or not after.batches.has(id)
     })
 }
+
+fn owed_batches_stay(before: State, after: State) -> Bool {
+  after.batches.all_changes(before.batches, (id, _, now) => {
+    now is not none or not is_waiting(before, id)
+  })
+}
+
+// A batch leaves the queue just when it ends, and a new one joins at the back.
+fn queue_follows_batches(before: State, after: State) -> Bool {
+  var expected = before.queue.filter(id => is_waiting(after, id))
+  if after.last_batch != before.last_batch { expected.push(after.last_batch) }
+  after.queue == expected and after.batches.all_changes(before.batches, (id, _, _) => {
+    after.queue.has(id) == is_waiting(after, id)
+  })
+}
+
+fn is_waiting(state: State, id: BatchId) -> Bool {
+  state.batches.get(id) is some(batch) and is_owed(batch)
+}
+
+fn is_owed(batch: Batch) -> Bool { batch.good < batch.quantity and not batch.is_canceled }
 
 fn first_in_queue(state: State) -> Batch? { state.batches.get(try state.queue.first()) }
 

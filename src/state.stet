@@ -1,5 +1,5 @@
 // The printer's memory, which is saved after every change.
-part safeguards
+part invariants, safeguards
 
 import server/saved_state
 import server/store

@@ -48,9 +48,12 @@ test "old labels make room for new ones, a batch at a time" {
 // ## The safeguards, which these tests break on purpose
 
 // Returns the rule that an edit breaks, on a printer that has printed the first of three labels.
+// Batch 2 is waiting, and batch 3 is canceled.
 fn broken_rule(is_open: Bool = false, make_edit: fn(edit State) fails Rejection) -> Text {
   var before = ready_printer()
   _ = before.submit("t", 3, Map())
+  _ = before.submit("t", 1, Map())
+  before.cancel(before.submit("t", 1, Map()))
   before.feed(stock.height)
   if is_open { before.handle(:open) }
 
@@ -118,4 +121,33 @@ test "a batch that's kept can't lose a label or its design" {
   rule = "a batch that's kept is kept whole"
   expect broken_rule(make_edit: state => state.labels.remove((1, 1))) == rule
   expect broken_rule(make_edit: state => state.designs.remove(1)) == rule
+}
+
+test "a batch that's owed labels can't be dropped, even with all that it has" {
+  expect "a batch stays until it's done or canceled" == broken_rule(make_edit: state => {
+    state.queue = [1]
+    state.batches.remove(2)
+    state.designs.remove(2)
+  })
+}
+
+test "the queue can't lose a batch, repeat one, change its order or hold one that has ended" {
+  rule = "the queue has the waiting batches, in order"
+  queue: List<BatchId> = each([1], [2], [2, 1], [1, 2, 2], [1, 2, 3], [1, 2, 4])
+  expect broken_rule(make_edit: state => { state.queue = queue }) == rule
+  expect rule == broken_rule(make_edit: state => {
+    state.cancel(2)
+    state.queue = [1, 2]
+  })
+
+  expect rule == broken_rule(make_edit: state => {
+    id = state.submit("t", 1, Map())
+    state.queue = [1, id, 2]
+  })
+}
+
+test "a canceled batch stays canceled" {
+  expect "a batch stays as it was asked for" == broken_rule(make_edit: state => {
+    _ = state.batches.update(3, batch => { batch.is_canceled = false })
+  })
 }
