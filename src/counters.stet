@@ -6,6 +6,10 @@ pub const max_digits = 18
 pub type Digits = Int where 1 <= it <= max_digits
 
 pub type Counter { pub readonly digits: Digits, pub readonly next: Int }
+  claim @next >= 0
+
+// The first number that has too many digits.
+pub spec fn Counter.end(self) -> Int { Int(10).power(@digits) }
 
 pub Counter is store.Row
 

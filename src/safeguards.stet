@@ -40,10 +40,21 @@ pub State is saved_state.Stored {
     tx.guard_rule("the queue has the waiting batches, in order", in_order)
 
     if not tx.skips_proof {
-      proved require if before.has_fair_queue() { served }
-      proved require if before.has_fair_queue() { in_order }
-      proved require if before.has_fair_queue() { after.has_fair_queue() }
       proved require if before.has_unique_serials() { after.has_unique_serials() }
+
+      spec was_sound = before.is_sound()
+      proved require if was_sound { served }
+      proved require if was_sound { in_order }
+      proved require if was_sound { after.has_fair_queue() }
+      proved require if was_sound {
+        every name: Name { keeps_promises(before, after, name) }
+      }
+
+      proof {
+        if was_sound { serials_last(before, after) }
+      }
+
+      proved require if was_sound { after.is_sound() }
     }
   }
 }

@@ -104,14 +104,30 @@ pub fn State.submit(edit self, name: Name, quantity: Quantity, values: Settings)
 // Checks that a counter has enough numbers besides those that the queue will take, and returns one
 // of them as a sample.
 fn State.check_serials(self, name: Name, quantity: Quantity) -> Text {
+  claim succeeds
+    == (@counters.has(name) and @serials_promised(name) + quantity <= @serials_left(name))
+
   counter = @counter(name)
-  waiting = @queue.map(id => @queued_batch(id)).filter(batch => batch.counter == name)
-  free = counter.left() - waiting.sum(batch => batch.owed())
+  free = counter.left() - @count_promised(name)
   if quantity > free {
     fail Rejection(:serials, "counter {name} has room for {free} more")
   }
 
   counter.format(counter.next)
+}
+
+fn State.count_promised(self, name: Name) -> Int {
+  claim result == @serials_promised(name)
+
+  var promised = 0
+  for at, id in @queue {
+    invariant promised == @queue[..at].sum(it => @serials_owed(it, name))
+
+    batch = @queued_batch(id)
+    if batch.counter == name { promised += batch.owed() }
+  }
+
+  promised
 }
 
 pub fn State.cancel(edit self, id: BatchId) {
@@ -121,10 +137,16 @@ pub fn State.cancel(edit self, id: BatchId) {
   @queue.retain(other => other != id)
 }
 
+fn State.oldest_ended_batch(self) -> BatchId? {
+  claim if result is some(id) { not @queue.has(id) }
+
+  oldest = @batches.all().limit(@queue.size + 1).keys()
+  oldest.first_where(id => not @queue.has(id))
+}
+
 // Forgets the oldest batch that has ended, with its labels. Their serial numbers stay used.
 fn State.forget_oldest_batch(edit self) {
-  oldest = @batches.all().limit(@queue.size + 1).keys()
-  id = oldest.first_where(it => not @queue.has(it)) else return
+  id = @oldest_ended_batch() else return
   @batches.remove(id)
   @designs.remove(id)
   _ = @labels.remove_range(:under(id))
