@@ -1,5 +1,5 @@
 // The printer's memory, which is saved after every change.
-part invariants, safeguards
+part guarantees, invariants, safeguards
 
 import server/saved_state
 import server/store
