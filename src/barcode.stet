@@ -1,7 +1,7 @@
 // Code 39, without a check character. Widths are in modules, and a narrow bar is one module.
 
 // A scanner needs this much blank on each side, so it counts as part of the barcode.
-const quiet_zone = 10
+const quiet_zone = [false; 10]
 
 const alphabet = "1234567890ABCDEFGHIJKLMNOPQRSTUVWXYZ-. $/+%"
 
@@ -19,25 +19,53 @@ const patterns: List<Int> = [
   0b010101000, 0b010100010, 0b010001010, 0b000101010,
 ]
 
-const start_and_stop = 0b010010100
+// Whether each of a character's modules is black. Three of its elements are wide, at three modules.
+type Symbol = List<Bool> where it.size == 15
 
-pub fn can_encode(character: Char) -> Bool { alphabet.chars.has(character) }
+const symbols: List<Symbol> = patterns.map(expand)
+const start_and_stop: Symbol = expand(0b010010100)
 
-// Returns whether each module is black, from one end of the barcode to the other.
-pub fn encode(text: [u8]) -> List<Bool> {
-  var modules = List.filled(quiet_zone, false)
-  for index, pattern in [start_and_stop] + text.map(pattern_of) + [start_and_stop] {
-    if index > 0 { modules.push(false) }
-    for element in 0..9 {
-      is_wide = ((pattern >> (8 - element)) & 1) == 1
-      modules.grow_by(if is_wide { 3 } else { 1 }, element % 2 == 0)
-    }
+fn expand(pattern: Int) -> Symbol {
+  var modules = List<Bool>()
+  for element in 0..9 {
+    is_wide = ((pattern >> (8 - element)) & 1) == 1
+    modules.grow_by(if is_wide { 3 } else { 1 }, element % 2 == 0)
   }
 
-  modules.grow_by(quiet_zone, false)
   modules
 }
 
-fn pattern_of(character: u8) -> Int {
-  patterns[alphabet.bytes.find(character) else panic("the caller has asked can_encode")]
+pub fn can_encode(character: u8) -> Bool { alphabet.bytes.has(character) }
+
+// Every character's symbol in order, between the start and the stop, with a gap between each two.
+pub spec fn bars_for(text: [u8]) -> [Bool] {
+  characters = text.flat_map(character => symbol_for(character) + [false])
+  quiet_zone[..] + start_and_stop + [false] + characters + start_and_stop + quiet_zone[..]
+}
+
+spec fn symbol_for(character: u8) -> [Bool] {
+  index = alphabet.bytes.find(character) else return []
+  symbols[index]
+}
+
+// Returns whether each module is black, from one end of the barcode to the other.
+pub fn encode(text: [u8]) -> List<Bool> {
+  proved require every character in text { can_encode(character) }
+  claim result == bars_for(text)
+  claim result.size == 16 * text.size + 51
+
+  var modules = quiet_zone[..] + start_and_stop + [false]
+  for at, character in text {
+    invariant modules.size == 16 * at + 26
+    invariant modules
+      == quiet_zone[..]
+        + start_and_stop
+        + [false]
+        + text[..at].flat_map(done => symbol_for(done) + [false])
+
+    modules.extend(symbols[alphabet.bytes.find(character) else panic("it can be encoded")])
+    modules.push(false)
+  }
+
+  modules + start_and_stop + quiet_zone[..]
 }

@@ -27,11 +27,11 @@ fn scan_character(widths: [Int]) -> u8 {
 }
 
 expect drawn("A") == "..........#...#.###.###.#.###.#.#...#.###.#...#.###.###.#.........."
-expect not can_encode(each('a', '*', '_', 'É'))
+expect not can_encode(each('a', '*', '_', "É"[0]))
 
 test "a scanner reads back every character, and there's a quiet zone at both ends" {
   text = "0123456789 ABCDEFGHIJKLMNOPQRSTUVWXYZ-.$/+%"
-  expect text.chars.all(can_encode)
+  expect text.bytes.all(can_encode)
   widths = encode(text).chunks_by(is_black => is_black).map(run => Int(run.size))
   expect widths[1..].chunks(10).map(scan_character) == "*{text}*"
   expect widths.first() == 10 and widths.last() == 10

@@ -51,10 +51,35 @@ fn parse_piece(text: Str) -> (Piece, Int) {
   (piece, close + 1)
 }
 
+// What it says on one label.
+pub spec fn Content.says(self, filling: Filling) -> [u8] {
+  @pieces.flat_map(piece => piece.says(filling))
+}
+
+pub spec fn Piece.says(self, filling: Filling) -> [u8] {
+  match self {
+    :literal(literal) => literal.bytes
+    :value(name) => if filling.values.get(name) is some(value) { value.bytes } else { [] }
+    :serial(_) => filling.serial.bytes
+    :position => signed_decimal(filling.position)
+  }
+}
+
+pub spec fn Content.can_fill(self, filling: Filling) -> Bool {
+  @says(filling).size <= max_filled_size and every piece in @pieces {
+    if piece is :value(name) { filling.values.has(name) }
+  }
+}
+
 // A value goes in as it is, so braces inside one aren't placeholders.
 pub fn Content.fill(self, filling: Filling) -> Text {
+  claim succeeds == @can_fill(filling)
+  claim if succeeds { result == @says(filling) }
+
   var text = ""
-  for piece in @pieces {
+  for at, piece in @pieces {
+    invariant text == @pieces[..at].flat_map(done => done.says(filling))
+
     match piece {
       :literal(literal) => text.add(literal)
       :value(name) =>

@@ -13,10 +13,10 @@ const sheet: [u8] = embed "font.txt"
 const sheet_rows: List<List<u8>> = sheet.split('\n').map(row => copy row)
 const glyphs_per_band = 16
 
-pub fn has_glyph(character: Char) -> Bool { character is ' '..='~' }
+pub fn has_glyph(character: u8) -> Bool { character is ' '..='~' }
 
 pub fn is_inked(character: u8, x: Size, y: Size) -> Bool {
-  require has_glyph(Char(character)), x < glyph_width, y < glyph_height
+  require has_glyph(character), x < glyph_width, y < glyph_height
 
   index = Int(character) - ' '
   top = index / glyphs_per_band * line_pitch + 1

@@ -6,7 +6,7 @@ import ./content { Filling }
 import ./font { column_pitch, glyph_height, glyph_width, line_pitch }
 import ./geometry { Extent, Frame, Length, Rect }
 import ./rejection { Rejection }
-import ./templates { Field, Style, Template }
+import ./templates { Field, Ink, Style, Template }
 import ./wrapping { visible }
 
 // A field's ink, once its placeholders are filled and its text is wrapped.
@@ -24,6 +24,19 @@ spec fn Shape.fits(self, room: Extent) -> Bool {
   }
 }
 
+// It has all that the field says, and nothing else.
+spec fn Shape.shows(self, ink: Ink, filling: Filling) -> Bool {
+  match ink {
+    :text(content, style) => self is :text(lines, used)
+      and used == style
+      and lines.flat_map(line => visible(line)) == visible(content.says(filling))
+    :bars(content, style) => self is :bars(modules, used)
+      and used == style
+      and modules == barcode.bars_for(content.says(filling))
+    :box(line) => self == :box(line)
+  }
+}
+
 data Placed { frame: Frame, shape: Shape }
 
 pub type Layout { pub readonly extent: Extent, fields: List<Placed> }
@@ -32,14 +45,20 @@ pub type Layout { pub readonly extent: Extent, fields: List<Placed> }
     field.frame.area.is_within(@extent) and field.shape.fits(field.frame.room())
   }
 
+// No field is left out, moved or changed.
+pub spec fn Layout.shows(self, template: Template, filling: Filling) -> Bool {
+  @extent == template.extent
+    and @fields.size == template.fields.size
+    and every i, field in template.fields {
+      @fields[i].frame == field.frame and @fields[i].shape.shows(field.ink, filling)
+    }
+}
+
 // ## Fitting
 
 // Fails with the first field that can't be drawn whole.
 pub fn lay_out(template: Template, filling: Filling) -> Layout {
-  // No field is left out or moved.
-  claim if succeeds {
-    result.fields.map(field => field.frame) == template.fields.map(field => field.frame)
-  }
+  claim if succeeds { result.shows(template, filling) }
 
   var fields = List<Placed>()
   for index, field in template.fields {
@@ -71,6 +90,7 @@ fn fit(field: Field, extent: Extent, filling: Filling) -> Placed {
   }
 
   claim if succeeds { result.shape.fits(field.frame.room()) }
+  claim if succeeds { result.shape.shows(field.ink, filling) }
 
   check_area(field.frame.area, extent)
   room = field.frame.room()
@@ -93,11 +113,13 @@ fn check_area(area: Rect, extent: Extent) {
 fn fit_text(text: Str, style: Style, room: Extent) -> Shape {
   claim if succeeds { result.fits(room) }
   claim if succeeds {
-    result is :text(kept, _) and kept.flat_map(line => visible(line)) == visible(text)
+    result is :text(kept, used)
+      and used == style
+      and kept.flat_map(line => visible(line)) == visible(text)
   }
 
-  if text.chars.first_where(c => c != '\n' and not font.has_glyph(c)) is some(stray) {
-    fail Rejection(:fit, "the font has no {describe(stray)}")
+  if text.bytes.find_where(byte => byte != '\n' and not font.has_glyph(byte)) is some(stray) {
+    fail Rejection(:fit, "the font has no {describe(text, stray)}")
   }
 
   // The last column and the last line need no gap after them.
@@ -122,10 +144,13 @@ fn fit_text(text: Str, style: Style, room: Extent) -> Shape {
 
 fn fit_bars(text: Str, style: Style, room: Extent) -> Shape {
   claim if succeeds { result.fits(room) }
+  claim if succeeds {
+    result is :bars(kept, used) and used == style and kept == barcode.bars_for(text)
+  }
 
   if text.is_empty() { fail Rejection(:fit, "its bars have nothing to encode") }
-  if text.chars.first_where(c => not barcode.can_encode(c)) is some(stray) {
-    fail Rejection(:fit, "Code 39 has no {describe(stray)}")
+  if text.bytes.find_where(byte => not barcode.can_encode(byte)) is some(stray) {
+    fail Rejection(:fit, "Code 39 has no {describe(text, stray)}")
   }
 
   modules = barcode.encode(text)
@@ -147,12 +172,10 @@ fn fit_box(line: Length, room: Extent) -> Shape {
   :box(line)
 }
 
-fn describe(character: Char) -> Text {
-  if font.has_glyph(character) {
-    "'{character}'"
-  } else {
-    "U+{Int(character).hex(4).upper_ascii()}"
-  }
+// Names the character that starts at this byte.
+fn describe(text: Str, at: Size) -> Text {
+  (character, _) = text.bytes.decode_char(at) else panic("all that comes before it is ASCII")
+  if font.has_glyph(text[at]) { "'{character}'" } else { "U+{Int(character).hex(4).upper_ascii()}" }
 }
 
 // ## Drawing
