@@ -1,7 +1,7 @@
 // A batch is one request for labels.
 import ./bitmap { Bitmap }
 import ./content { Filling }
-import ./geometry { Extent }
+import ./geometry { Dot, Extent }
 import ./layout { Layout }
 import ./rejection { Rejection }
 import ./templates { Template }
@@ -39,6 +39,11 @@ pub type Outcome = good | spoiled(rows: Size)
 pub data Label { outcome: Outcome, position: Int, serial: Serial? }
 
 pub fn Label.draw(self, layout: Layout) -> Bitmap {
+  // A good label has all of the layout's dots, and a spoiled one has those in its first rows.
+  claim every dot: Dot {
+    result.is_black(dot) == (layout.inks(dot) and if @outcome is :spoiled(rows) { dot.y < rows })
+  }
+
   var dots = layout.draw()
   if @outcome is :spoiled(rows) { dots.erase_from(rows) }
   dots

@@ -1,5 +1,5 @@
 // A label's dots, kept as the characters that clients are sent.
-import ./geometry { Extent, Rect }
+import ./geometry { Dot, Extent, Rect }
 
 const black: u8 = '#'
 const white: u8 = '.'
@@ -7,7 +7,13 @@ const white: u8 = '.'
 pub type Bitmap { pub readonly extent: Extent, pub readonly rows: List<List<u8>> }
   claim @rows.size == @extent.height and every row in @rows { row.size == @extent.width }
 
+pub spec fn Bitmap.is_black(self, dot: Dot) -> Bool {
+  0 <= dot.y < @rows.size and 0 <= dot.x < @rows[dot.y].size and @rows[dot.y][dot.x] == black
+}
+
 pub fn Bitmap.new(extent: Extent) -> Bitmap {
+  claim result.extent == extent and every dot: Dot { not result.is_black(dot) }
+
   Bitmap { extent, rows: List.filled(extent.height, List.filled(extent.width, white)) }
 }
 
@@ -19,8 +25,12 @@ pub fn Bitmap.fill(edit self, rect: Rect) {
   claim @extent == old @extent
   claim every y in 0..@extent.height {
     every x in 0..@extent.width {
-      @rows[y][x] == if rect.has(x, y) { black } else { (old @rows)[y][x] }
+      @rows[y][x] == if rect.has(Dot { x, y }) { black } else { (old @rows)[y][x] }
     }
+  }
+
+  claim every dot: Dot {
+    @is_black(dot) == ((old self).is_black(dot) or rect.has(dot))
   }
 
   for y in rect.y..rect.y + rect.height { @rows[y][rect.x..rect.x + rect.width].fill(black) }
@@ -28,6 +38,11 @@ pub fn Bitmap.fill(edit self, rect: Rect) {
 
 // Leaves only the first rows, as on a label that was stopped partway.
 pub fn Bitmap.erase_from(edit self, first_blank_row: Size) {
+  claim @extent == old @extent
+  claim every dot: Dot {
+    @is_black(dot) == ((old self).is_black(dot) and dot.y < first_blank_row)
+  }
+
   for y in first_blank_row..@rows.size { @rows[y].fill(white) }
 }
 

@@ -15,6 +15,10 @@ const glyphs_per_band = 16
 
 pub fn has_glyph(character: u8) -> Bool { character is ' '..='~' }
 
+pub spec fn has_glyphs(text: [u8]) -> Bool {
+  every character in text { has_glyph(character) }
+}
+
 pub fn is_inked(character: u8, x: Size, y: Size) -> Bool {
   require has_glyph(character), x < glyph_width, y < glyph_height
 

@@ -16,8 +16,10 @@ pub fn Rect.is_within(self, extent: Extent) -> Bool {
   @x + @width <= extent.width and @y + @height <= extent.height
 }
 
-pub spec fn Rect.has(self, x: Int, y: Int) -> Bool {
-  @x <= x < @x + @width and @y <= y < @y + @height
+pub spec data Dot { x: Int, y: Int }
+
+pub spec fn Rect.has(self, dot: Dot) -> Bool {
+  @x <= dot.x < @x + @width and @y <= dot.y < @y + @height
 }
 
 // How far a field's content is turned clockwise.
@@ -40,6 +42,18 @@ pub fn Frame.room(self) -> Extent {
   }
 }
 
+// Which dot of the upright content is at this dot of the label.
+pub spec fn Frame.source(self, dot: Dot) -> Dot {
+  x = dot.x - @area.x
+  y = dot.y - @area.y
+  match @turn {
+    :upright => Dot { x, y }
+    :right => Dot { x: y, y: @area.width - 1 - x }
+    :upside_down => Dot { x: @area.width - 1 - x, y: @area.height - 1 - y }
+    :left => Dot { x: @area.height - 1 - y, y: x }
+  }
+}
+
 // Returns where a part of the upright content goes on the label.
 pub fn Frame.place(self, part: Rect) -> Rect {
   proved require part.is_within(@room())
@@ -49,6 +63,7 @@ pub fn Frame.place(self, part: Rect) -> Rect {
   claim @area.x <= result.x and result.x + result.width <= @area.x + @area.width
   claim @area.y <= result.y and result.y + result.height <= @area.y + @area.height
   claim result.width * result.height == part.width * part.height
+  claim every dot: Dot { result.has(dot) == part.has(@source(dot)) }
 
   Rect { x, y, width, height } = part
   from_right = @room().width - x - width

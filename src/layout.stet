@@ -1,10 +1,12 @@
 // Lays out one label, and draws it. Every test of whether a field fits is made in `lay_out`, so
 // drawing never has to clip.
+part inking
+
 import ./barcode
 import ./bitmap { Bitmap }
 import ./content { Filling }
 import ./font { column_pitch, glyph_height, glyph_width, line_pitch }
-import ./geometry { Extent, Frame, Length, Rect }
+import ./geometry { Dot, Extent, Frame, Length, Rect }
 import ./rejection { Rejection }
 import ./templates { Field, Ink, Style, Template }
 import ./wrapping { visible }
@@ -18,7 +20,9 @@ type Shape =
 spec fn Shape.fits(self, room: Extent) -> Bool {
   match self {
     :text(lines, style) => (lines.size * line_pitch - 1) * style.scale <= room.height
-      and every line in lines { (line.size * column_pitch - 1) * style.scale <= room.width }
+      and every line in lines {
+        (line.size * column_pitch - 1) * style.scale <= room.width and font.has_glyphs(line)
+      }
     :bars(modules, style) => modules.size * style.scale <= room.width
     :box(line) => 2 * line <= room.width + 1 and 2 * line <= room.height + 1
   }
@@ -181,7 +185,9 @@ fn describe(text: Str, at: Size) -> Text {
 // ## Drawing
 
 pub fn Layout.draw(self) -> Bitmap {
+  // Every dot of every field is black, and no other is.
   claim result.extent == @extent
+  claim every dot: Dot { result.is_black(dot) == @inks(dot) }
 
   var label = Bitmap(@extent)
   for Placed { frame, shape } in @fields {
@@ -200,22 +206,51 @@ pub fn Layout.draw(self) -> Bitmap {
 fn draw_line(edit label: Bitmap, frame: Frame, line: [u8], row: Size, style: Style) {
   proved require frame.area.is_within(label.extent)
   proved require (line.size * column_pitch - 1) * style.scale <= frame.room().width
+  proved require font.has_glyphs(line)
   proved require (row * line_pitch + glyph_height) * style.scale <= frame.room().height
   claim label.extent == old label.extent
+  claim every dot: Dot {
+    label.is_black(dot)
+      == ((old label).is_black(dot) or line_inks(line, row, style, frame.room(), frame.source(dot)))
+  }
 
   scale = style.scale
   left = indent(style, frame.room().width - (line.size * column_pitch - 1) * scale)
   for column, character in line {
-    for y in 0..glyph_height {
-      for x in 0..glyph_width {
-        if not font.is_inked(character, x, y) { continue }
-        label.fill(frame.place(Rect {
-          x: left + (column * column_pitch + x) * scale,
-          y: (row * line_pitch + y) * scale,
-          width: scale,
-          height: scale,
-        }))
-      }
+    draw_glyph(
+      edit label,
+      frame,
+      character,
+      left + column * column_pitch * scale,
+      row * line_pitch * scale,
+      scale,
+    )
+  }
+}
+
+fn draw_glyph(
+  edit label: Bitmap,
+  frame: Frame,
+  character: u8,
+  left: Size,
+  top: Size,
+  scale: Length,
+) {
+  proved require frame.area.is_within(label.extent)
+  proved require font.has_glyph(character)
+  proved require left + glyph_width * scale <= frame.room().width
+  proved require top + glyph_height * scale <= frame.room().height
+  claim label.extent == old label.extent
+  claim every dot: Dot {
+    label.is_black(dot)
+      == ((old label).is_black(dot) or glyph_inks(character, left, top, scale, frame.source(dot)))
+  }
+
+  for y in 0..glyph_height {
+    for x in 0..glyph_width {
+      if not font.is_inked(character, x, y) { continue }
+      square = Rect { x: left + x * scale, y: top + y * scale, width: scale, height: scale }
+      label.fill(frame.place(square))
     }
   }
 }
@@ -224,10 +259,23 @@ fn draw_bars(edit label: Bitmap, frame: Frame, modules: [Bool], style: Style) {
   proved require frame.area.is_within(label.extent)
   proved require modules.size * style.scale <= frame.room().width
   claim label.extent == old label.extent
+  claim every dot: Dot {
+    label.is_black(dot)
+      == ((old label).is_black(dot) or bars_ink(modules, style, frame.room(), frame.source(dot)))
+  }
 
   Extent { width, height } = frame.room()
   left = indent(style, width - modules.size * style.scale)
   for at, is_black in modules {
+    invariant every dot: Dot {
+      source = frame.source(dot)
+      label.is_black(dot)
+        == ((old label).is_black(dot)
+          or (0 <= source.y < height and any done in 0..at {
+            modules[done] and is_in_cell(source.x - left, done, style.scale)
+          }))
+    }
+
     if not is_black { continue }
     label.fill(frame.place(Rect { x: left + at * style.scale, y: 0, width: style.scale, height }))
   }
@@ -237,6 +285,10 @@ fn draw_box(edit label: Bitmap, frame: Frame, line: Length) {
   proved require frame.area.is_within(label.extent)
   proved require line <= frame.room().width and line <= frame.room().height
   claim label.extent == old label.extent
+  claim every dot: Dot {
+    label.is_black(dot)
+      == ((old label).is_black(dot) or box_inks(line, frame.room(), frame.source(dot)))
+  }
 
   Extent { width, height } = frame.room()
   label.fill(frame.place(Rect { x: 0, y: 0, width, height: line }))

@@ -14,6 +14,12 @@ pub fn wrap(text: [u8], columns: Size) -> List<List<u8>> fails WordTooLong {
     every line in result { line.size <= columns }
   }
 
+  claim if succeeds {
+    every line in result {
+      every byte in line { byte != '\n' and text.has(byte) }
+    }
+  }
+
   var lines = List<List<u8>>(), start = text.skip(0, " ")
   loop {
     invariant start <= text.size and lines.flat_map(line => visible(line)) == visible(text[..start])
@@ -29,7 +35,9 @@ pub fn wrap(text: [u8], columns: Size) -> List<List<u8>> fails WordTooLong {
 
 // Returns where the last word that fits on the first line ends.
 fn line_size(text: [u8], columns: Size) -> Size fails WordTooLong {
-  claim if succeeds { result <= columns and result <= text.size }
+  claim if succeeds {
+    result <= columns and result <= text.size and not text[..result].has('\n')
+  }
 
   var size = 0
   loop {
