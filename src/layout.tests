@@ -116,3 +116,167 @@ test "a text field is either reported, or has every dot of every letter inside i
   expect inside == text.bytes.sum(glyph_dots) * scale * scale
   expect inside == rows.sum(row => row.count(dot => dot == '#'))
 }
+
+// ## Against a plain drawing, which joins, stretches and turns whole pictures
+
+type Picture = List<List<u8>>
+
+fn blank(size: Int) -> List<u8> { List.filled(size, u8('.')) }
+
+fn stretched<T: Copy>(items: [T], scale: Int) -> List<T> {
+  items.flat_map(item => List.filled(scale, item))
+}
+
+fn aligned(row: [u8], width: Int, align: Align) -> List<u8> {
+  spare = width - row.size
+  before = [0, spare / 2, spare][Int(align)]
+  blank(before) + row + blank(spare - before)
+}
+
+fn turned_clockwise(picture: Picture) -> Picture {
+  List.filled_by(picture[0].size, x => picture.reversed().map(row => row[x]))
+}
+
+// This and `plain_bars` return none if their content doesn't fit.
+fn plain_text(words: [Text], style: Style, room: Extent) -> Picture? {
+  var lines = List<Text>()
+  for word in words {
+    if lines.last() is some(last)
+        and ((last.size + 1 + word.size) * 6 - 1) * style.scale <= room.width {
+      lines[lines.size - 1].add(" {word}")
+    } else {
+      lines.push(word)
+    }
+  }
+
+  var picture = Picture()
+  for index, line in lines {
+    if index > 0 { picture.push([]) }
+    for y in 0..9 {
+      picture.push(line.bytes.map(character => glyph_row(character, y)).join("."))
+    }
+  }
+
+  picture = stretched(picture.map(row => stretched(row, style.scale)), style.scale)
+  if picture.size > room.height or picture.any(row => row.size > room.width) { return none }
+  picture.grow_to(room.height, [])
+  picture.map(row => aligned(row, room.width, style.align))
+}
+
+fn glyph_row(character: u8, y: Size) -> List<u8> {
+  List.filled_by(5, x => if font.is_inked(character, x, y) { u8('#') } else { u8('.') })
+}
+
+fn plain_bars(text: Str, style: Style, room: Extent) -> Picture? {
+  modules = barcode.encode(text).map(is_black => if is_black { u8('#') } else { u8('.') })
+  row = stretched(modules, style.scale)
+  if row.size > room.width { return none }
+  List.filled(room.height, aligned(row, room.width, style.align))
+}
+
+// Grows the box outward from its hole, a ring at a time.
+fn plain_box(line: Int, hole_width: Int, hole_height: Int) -> Picture {
+  var picture = List.filled(hole_height, blank(hole_width))
+  for ring in 1..=line {
+    edge = List.filled(hole_width + 2 * ring, u8('#'))
+    picture = [edge] + picture.map(row => concat(["#", row, "#"])) + [edge]
+  }
+
+  picture
+}
+
+// Expects a field with this much room to draw the picture, or to be reported if there's none.
+fn expect_drawn(kind: Str, settings: Str, room: Extent, turn: Turn, upright: Picture?) {
+  (width, height) = if turn.degrees % 180 == 0 {
+    (room.width, room.height)
+  } else {
+    (room.height, room.width)
+  }
+
+  field = "{kind} 3 2 {width} {height} {settings}"
+  var picture = upright else {
+    expect drawn(width + 4, height + 7, field) fails Rejection { reason: :fit, .. }
+    return
+  }
+
+  for _ in 0..turn.degrees / 90 { picture = turned_clockwise(picture) }
+  margin = blank(width + 4)
+  label =
+    List.filled(2, margin) + picture.map(row => blank(3) + row + blank(1)) + List.filled(5, margin)
+  expect drawn(width + 4, height + 7, field) == label.join("\n").utf8_lossy()
+}
+
+fn settings_for(text: Str, style: Style, turn: Turn) -> Text {
+  "'{text}' scale={style.scale} align={style.align.name} turn={turn.degrees}"
+}
+
+fn expect_text(words: [Text], style: Style, room: Extent, turn: Turn) {
+  settings = settings_for(words.join(" "), style, turn)
+  expect_drawn("TEXT", settings, room, turn, plain_text(words, style, room))
+}
+
+// Generated rooms are near the size of their content, so that it often just fits or just doesn't.
+type Slack = Int where -1 <= it <= 5
+type Count = Int where 1 <= it <= 12
+
+test "text has each letter in its place, and is reported only if it doesn't fit" (
+  first: Letter,
+  more: Words,
+  columns: Count,
+  lines: Count,
+  slack: (Slack, Slack),
+  scale: Scale,
+  turn: Turn,
+  align: Align,
+) {
+  words = ([[first]] + more)
+    .filter(word => not word.is_empty())
+    .map(word => word.map(letter => u8(letter)).utf8_lossy())
+  room = Extent {
+    width: (6 * columns - 1) * scale + slack.0,
+    height: (10 * lines - 1) * scale + slack.1,
+  }
+
+  expect_text(words, Style { scale, align }, room, turn)
+}
+
+test "several lines are drawn right at every turn and alignment" {
+  style = Style { scale: each(1, 2), align: each(Align.all) }
+  room = Extent { width: 99, height: 80 }
+  expect_text(["Keep", "this", "side", "up,", "No.", "42"], style, room, each(Turn.all))
+}
+
+test "bars are each in their place, and are reported only if they don't fit" (
+  number: u16,
+  height: Count,
+  slack: Slack,
+  scale: Scale,
+  turn: Turn,
+  align: Align,
+) {
+  text = "A-{number}"
+  style = Style { scale, align }
+  room = Extent { width: (16 * text.size + 51) * scale + slack, height }
+  expect_drawn("BARS", settings_for(text, style, turn), room, turn, plain_bars(text, style, room))
+}
+
+test "a box is equally thick all around its hole" (line: Count, width: Count, height: Count) {
+  picture = plain_box(line, hole_width: width - 1, hole_height: height - 1)
+  room = Extent { width: picture[0].size, height: picture.size }
+  expect_drawn("BOX", "line={line}", room, :upright, picture)
+}
+
+test "a box's sides may share a dot, and no more" (line: Count, extra: Count, is_tall: Bool) {
+  for overlap in 1..=2 {
+    short = 2 * (line + 1) - overlap
+    long = short + extra - 1
+    room = if is_tall {
+      Extent { width: short, height: long }
+    } else {
+      Extent { width: long, height: short }
+    }
+
+    solid = List.filled(room.height, List.filled(room.width, u8('#')))
+    expect_drawn("BOX", "line={line + 1}", room, :upright, if overlap == 1 { solid } else { none })
+  }
+}
