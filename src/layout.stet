@@ -1,6 +1,6 @@
 // Lays out one label, and draws it. Every test of whether a field fits is made in `lay_out`, so
 // drawing never has to clip.
-part inking
+part fitting, inking
 
 import ./barcode
 import ./bitmap { Bitmap }
@@ -62,6 +62,7 @@ pub spec fn Layout.shows(self, template: Template, filling: Filling) -> Bool {
 
 // Fails with the first field that can't be drawn whole.
 pub fn lay_out(template: Template, filling: Filling) -> Layout {
+  claim succeeds == label_fits(template, filling)
   claim if succeeds { result.shows(template, filling) }
 
   var fields = List<Placed>()
@@ -89,6 +90,7 @@ pub fn check_fixed_parts(template: Template) {
 }
 
 fn fit(field: Field, extent: Extent, filling: Filling) -> Placed {
+  claim succeeds == field_fits(field, extent, filling)
   claim if succeeds {
     result.frame == field.frame and field.frame.area.is_within(extent)
   }
@@ -115,6 +117,7 @@ fn check_area(area: Rect, extent: Extent) {
 }
 
 fn fit_text(text: Str, style: Style, room: Extent) -> Shape {
+  claim succeeds == text_fits(text, style, room)
   claim if succeeds { result.fits(room) }
   claim if succeeds {
     result is :text(kept, used)
@@ -147,6 +150,7 @@ fn fit_text(text: Str, style: Style, room: Extent) -> Shape {
 }
 
 fn fit_bars(text: Str, style: Style, room: Extent) -> Shape {
+  claim succeeds == bars_fit(text, style, room)
   claim if succeeds { result.fits(room) }
   claim if succeeds {
     result is :bars(kept, used) and used == style and kept == barcode.bars_for(text)

@@ -1,0 +1,40 @@
+// Says when a label fits. `lay_out` is proved to accept just those that do.
+part of layout
+
+import ./pen { Pen }
+
+pub spec fn label_fits(template: Template, filling: Filling) -> Bool {
+  every field in template.fields { field_fits(field, template.extent, filling) }
+}
+
+spec fn field_fits(field: Field, extent: Extent, filling: Filling) -> Bool {
+  room = field.frame.room()
+  field.frame.area.is_within(extent) and match field.ink {
+    :text(content, style) =>
+      content.can_fill(filling) and text_fits(content.says(filling), style, room)
+    :bars(content, style) =>
+      content.can_fill(filling) and bars_fit(content.says(filling), style, room)
+    :box(line) => Shape.box(line).fits(room)
+  }
+}
+
+spec fn text_fits(text: [u8], style: Style, room: Extent) -> Bool {
+  end = Pen {}.write(text, columns_in(room, style))
+  not end.is_stuck
+    and (end.line * line_pitch + glyph_height) * style.scale <= room.height
+    and every byte in text { byte == '\n' or font.has_glyph(byte) }
+}
+
+// The most characters that fit on a line.
+spec fn columns_in(room: Extent, style: Style) -> Int {
+  claim (result * column_pitch - 1) * style.scale <= room.width
+  claim ((result + 1) * column_pitch - 1) * style.scale > room.width
+
+  (room.width / style.scale + 1) / column_pitch
+}
+
+spec fn bars_fit(text: [u8], style: Style, room: Extent) -> Bool {
+  text.size > 0
+    and (16 * text.size + 51) * style.scale <= room.width
+    and every byte in text { barcode.can_encode(byte) }
+}
