@@ -57,17 +57,41 @@ pub type LabelKey = (BatchId, Int)
 pub data Design { template: Template, values: Settings }
 
 pub fn Design.lay_out(self, serial: Str, position: Int) -> Layout {
+  spec filling = Filling { values: @values, serial, position }
+  claim succeeds == layout.label_fits(@template, filling)
+  claim if succeeds { result.shows(@template, filling) }
+
   layout.lay_out(@template, Filling { values: @values, serial, position })
+}
+
+// Whether each of a batch's labels fits, with any serial number that has this many digits.
+pub spec fn Design.always_fits(self, digits: Int, quantity: Quantity) -> Bool {
+  opaque
+  every filling: Filling {
+    if identical(filling.values, @values)
+        and content.is_digits(filling.serial)
+        and filling.serial.size == digits
+        and 1 <= filling.position <= quantity {
+      layout.label_fits(@template, filling)
+    }
+  }
 }
 
 // Fails unless every label of the batch can be drawn.
 pub fn Design.check(self, serial: Str, quantity: Quantity) {
+  claim if succeeds and content.is_digits(serial) { @always_fits(serial.size, quantity) }
+
   names = @template.value_names()
   for name, _ in @values {
     if not names.has(name) { fail Rejection(:values, "the template has no value {name}") }
   }
 
-  // All digits are equally wide, and a counter's numbers are all equally long. So no label needs
-  // more room than the last, whose position has the most digits.
+  // No label needs more room than the last, whose position has the most digits.
   _ = @lay_out(serial, quantity)
+  spec last = Filling { values: @values, serial, position: quantity }
+  prove every filling: Filling {
+    if filling.is_no_longer_than(last) { layout.label_fits(@template, filling) }
+  } by {
+    layout.shorter_numbers_fit(@template, filling, last)
+  }
 }

@@ -17,6 +17,19 @@ pub data Content { pieces: List<Piece> }
 // batch's good labels, from 1.
 pub data Filling { values: Map<Name, Text> = Map(), serial: Text = "", position: Int = 1 }
 
+// They differ only in their numbers, and none of this one's has more digits.
+pub spec fn Filling.is_no_longer_than(self, other: Filling) -> Bool {
+  identical(@values, other.values)
+    and is_digits(@serial)
+    and is_digits(other.serial)
+    and @serial.size == other.serial.size
+    and 1 <= @position <= other.position
+}
+
+pub spec fn is_digits(text: [u8]) -> Bool {
+  every byte in text { byte.is_digit() }
+}
+
 // A brace that isn't part of a placeholder is written twice.
 pub fn parse(text: Str) -> Content {
   var pieces = List<Piece>(), rest = text
@@ -52,8 +65,10 @@ fn parse_piece(text: Str) -> (Piece, Int) {
 }
 
 // What it says on one label.
-pub spec fn Content.says(self, filling: Filling) -> [u8] {
-  @pieces.flat_map(piece => piece.says(filling))
+pub spec fn Content.says(self, filling: Filling) -> [u8] { said(@pieces, filling) }
+
+pub spec fn said(pieces: [Piece], filling: Filling) -> [u8] {
+  pieces.flat_map(piece => piece.says(filling))
 }
 
 pub spec fn Piece.says(self, filling: Filling) -> [u8] {
@@ -78,7 +93,7 @@ pub fn Content.fill(self, filling: Filling) -> Text {
 
   var text = ""
   for at, piece in @pieces {
-    invariant text == @pieces[..at].flat_map(done => done.says(filling))
+    invariant text == said(@pieces[..at], filling)
 
     match piece {
       :literal(literal) => text.add(literal)

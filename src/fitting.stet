@@ -7,6 +7,16 @@ pub spec fn label_fits(template: Template, filling: Filling) -> Bool {
   every field in template.fields { field_fits(field, template.extent, filling) }
 }
 
+// This is what lets a batch be accepted on the strength of one sample label.
+pub proof fn shorter_numbers_fit(template: Template, filling: Filling, sample: Filling) {
+  require label_fits(template, sample), filling.is_no_longer_than(sample)
+  claim label_fits(template, filling)
+
+  prove every field in template.fields { field_fits(field, template.extent, filling) } by {
+    field_still_fits(field, template.extent, filling, sample)
+  }
+}
+
 spec fn field_fits(field: Field, extent: Extent, filling: Filling) -> Bool {
   room = field.frame.room()
   field.frame.area.is_within(extent) and match field.ink {

@@ -1,10 +1,10 @@
 // Lays out one label, and draws it. Every test of whether a field fits is made in `lay_out`, so
 // drawing never has to clip.
-part fitting, inking
+part fitting, inking, proofs/layout
 
 import ./barcode
 import ./bitmap { Bitmap }
-import ./content { Filling }
+import ./content { Filling, Piece }
 import ./font { column_pitch, glyph_height, glyph_width, line_pitch }
 import ./geometry { Dot, Extent, Frame, Length, Rect }
 import ./rejection { Rejection }

@@ -55,3 +55,40 @@ pub proof fn writes_word(pen: Pen, word: [u8], columns: Int) {
     is_stuck: pen.is_stuck or word.size > columns,
   }
 }
+
+// ## Shorter words never take more lines
+
+// Whatever the other pen can go on to write, this one can too, in no more lines.
+pub spec fn Pen.is_behind(self, other: Pen) -> Bool {
+  0 <= @word <= other.word
+    and @indent >= 0
+    and other.indent >= 0
+    and (@line < other.line or (@line == other.line and @indent <= other.indent))
+    and (other.is_stuck or not @is_stuck)
+}
+
+pub proof fn stays_behind(pen: Pen, other: Pen, text: [u8], columns: Int) {
+  require pen.is_behind(other)
+  claim pen.write(text, columns).is_behind(other.write(text, columns))
+
+  if text.size > 0 { stays_behind(pen, other, text[..text.size - 1], columns) }
+}
+
+pub proof fn shorter_word_stays_behind(
+  pen: Pen,
+  other: Pen,
+  word: [u8],
+  longer: [u8],
+  columns: Int,
+) {
+  require pen.is_behind(other), word.size <= longer.size
+  require every byte in word { not is_blank(byte) }
+  require every byte in longer { not is_blank(byte) }
+  decreases longer.size
+  claim pen.write(word, columns).is_behind(other.write(longer, columns))
+
+  if longer.size > 0 {
+    size = longer.size - 1
+    shorter_word_stays_behind(pen, other, word[..min(word.size, size)], longer[..size], columns)
+  }
+}
