@@ -50,4 +50,35 @@ pub fn prove_feeding(edit state: State, rows: Size) {
   state.feed(rows)
 }
 
+pub fn prove_fetching(state: State, key: LabelKey) -> Layout {
+  proved require state.is_sound()
+
+  // Every label that the printer holds can be laid out and drawn.
+  claim never panics
+  claim succeeds == state.labels.has(key)
+
+  // It shows its batch's template and values, with its own position and serial number.
+  claim if succeeds and state.labels.row(key) is some(label) {
+    state.designs.row(key.0) is some(design) and every serial: Text {
+      if serial == state.serial_on(label) {
+        result.shows(design.template, Filling {
+          values: design.values,
+          serial,
+          position: label.position,
+        })
+      }
+    }
+  }
+
+  label = state.label(key)
+  laid_out = state.lay_out(key.0, label)
+  _ = label.draw(laid_out)
+  laid_out
+}
+
 spec fn State.is_canceled(self, id: BatchId) -> Bool { @batches.row(id)?.is_canceled == true }
+
+spec fn State.serial_on(self, label: Label) -> [u8] {
+  serial = label.serial else return []
+  zero_padded(serial.number, @serial_digits(serial.counter))
+}

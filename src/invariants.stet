@@ -3,7 +3,11 @@
 part of state
 
 spec fn State.is_sound(self) -> Bool {
-  @has_unique_serials() and @has_enough_serials() and @has_fair_queue()
+  @has_unique_serials()
+    and @has_enough_serials()
+    and @has_fair_queue()
+    and @batches_fit()
+    and @labels_belong()
 }
 
 pub proof fn new_printer_is_sound() { claim State {}.is_sound() }
@@ -43,6 +47,20 @@ spec fn State.serials_owed(self, id: BatchId, name: Name) -> Int {
 
   batch = @batches.row(id) else return 0
   if is_owed(batch) and batch.counter == name { batch.quantity - batch.good } else { 0 }
+}
+
+// So the label under the head always has a number to take.
+spec fn State.has_next_serial(self) -> Bool {
+  if first_in_queue(self)?.counter is some(name) { @serials_left(name) > 0 }
+}
+
+proof fn next_serial_is_left(state: State) {
+  require state.has_enough_serials(), state.has_fair_queue()
+  claim state.has_next_serial()
+
+  if first_in_queue(state)?.counter is some(name) {
+    prove state.serials_promised(name) >= state.serials_owed(state.queue[0], name) > 0
+  }
 }
 
 // No waiting batch comes to be owed more, a number is used up only on one that's then owed less,
@@ -90,4 +108,37 @@ spec fn State.has_fair_queue(self) -> Bool {
     and every j in 0..@queue.size {
       every i in 0..j { @queue[i] < @queue[j] }
     }
+}
+
+// ## Labels
+
+// Each batch has its design, and any label that it could have fits.
+spec fn State.batches_fit(self) -> Bool {
+  every id: BatchId {
+    if @batches.row(id) is some(batch) {
+      @designs.row(id) is some(design)
+        and design.template.extent == batch.stock
+        and (if batch.counter is some(name) { @counters.row(name) is not none })
+        and design.always_fits(@serial_digits(batch.counter), batch.quantity)
+    }
+  }
+}
+
+spec fn State.serial_digits(self, counter: Name?) -> Int {
+  name = counter else return 0
+  @counters.row(name)?.digits else 0
+}
+
+// Each label is one that its batch could have.
+spec fn State.labels_belong(self) -> Bool {
+  every key: LabelKey {
+    if @labels.row(key) is some(label) {
+      @batches.row(key.0) is some(batch)
+        and 1 <= label.position <= batch.quantity
+        and label.serial?.counter == batch.counter
+        and if label.serial is some(serial) {
+          @counters.row(serial.counter) is some(counter) and 0 <= serial.number < counter.end()
+        }
+    }
+  }
 }

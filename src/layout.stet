@@ -182,7 +182,15 @@ fn fit_box(line: Length, room: Extent) -> Shape {
 
 // Names the character that starts at this byte.
 fn describe(text: Str, at: Size) -> Text {
-  (character, _) = text.bytes.decode_char(at) else panic("all that comes before it is ASCII")
+  proved require at < text.size and every i in 0..at { text[i] < 128 }
+  claim never panics
+
+  proof {
+    utf8_ascii(text.bytes[..at])
+    prove is_utf8(text.bytes[at..])
+  }
+
+  (character, _) = text.bytes[at..].decode_char(0) else panic("all that comes before it is ASCII")
   if font.has_glyph(text[at]) { "'{character}'" } else { "U+{Int(character).hex(4).upper_ascii()}" }
 }
 

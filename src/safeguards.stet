@@ -51,9 +51,16 @@ pub State is saved_state.Stored {
       }
 
       proof {
-        if was_sound { serials_last(before, after) }
+        if was_sound {
+          serials_last(before, after)
+          next_serial_is_left(before)
+        }
       }
 
+      proved require if was_sound { after.batches_fit() }
+      proved require if was_sound and before.has_next_serial() { after.labels_belong() }
+
+      // This follows from the lines above, and makes sure that they leave no part of it out.
       proved require if was_sound { after.is_sound() }
     }
   }

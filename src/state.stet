@@ -4,6 +4,7 @@ part guarantees, invariants, safeguards
 import server/saved_state
 import server/store
 import ./batches { Batch, BatchId, Design, Label, LabelKey, Outcome, Quantity, Serial }
+import ./content { Filling }
 import ./counters { Counter }
 import ./layout { Layout }
 import ./mechanism { Action, Mechanism }
@@ -106,6 +107,9 @@ pub fn State.submit(edit self, name: Name, quantity: Quantity, values: Settings)
 fn State.check_serials(self, name: Name, quantity: Quantity) -> Text {
   claim succeeds
     == (@counters.has(name) and @serials_promised(name) + quantity <= @serials_left(name))
+  claim if succeeds {
+    content.is_digits(result) and result.size == @serial_digits(name)
+  }
 
   counter = @counter(name)
   free = counter.left() - @count_promised(name)
@@ -220,8 +224,8 @@ pub fn State.lay_out(self, id: BatchId, label: Label) -> Layout {
   }
 }
 
-// A serial number as it's printed.
-pub fn State.format_serial(self, serial: Serial) -> Text {
+// A serial number as it's printed. It's inline so that `prove_fetching` can rule out its panic.
+pub inline fn State.format_serial(self, serial: Serial) -> Text {
   counter = @counters.get(serial.counter) else panic("a counter is never removed")
   counter.format(serial.number)
 }
