@@ -32,6 +32,9 @@ pub State is saved_state.Stored {
     whole = tx.keeps_rule("a batch that's kept is kept whole", batches_stay_whole(before, after))
     proved require whole
 
+    truthful = tx.keeps_rule("a label is recorded as it was printed", record_is_true(before, after))
+    proved require truthful
+
     // These rest on the queue's being right beforehand.
     served = owed_batches_stay(before, after)
     tx.guard_rule("a batch stays until it's done or canceled", served)
@@ -155,6 +158,17 @@ fn batches_stay_whole(before: State, after: State) -> Bool {
     and after.designs.all_changes(before.designs, (id, _, now) => {
       now is not none or not after.batches.has(id)
     })
+}
+
+// A label that has been started stays under the head, for the same batch, until it's recorded.
+fn record_is_true(before: State, after: State) -> Bool {
+  rows = before.mechanism.rows_done
+  batch = first_in_queue(before) else return true
+  key = next_label_key(before) else return true
+  if before.labels.has(key) { return true }
+  label = after.labels.get(key)
+    else return rows == 0 or (after.mechanism.rows_done >= rows and after.queue.first() == key.0)
+  label.position == batch.good + 1 and (label.outcome is :good or label.outcome == :spoiled(rows))
 }
 
 fn owed_batches_stay(before: State, after: State) -> Bool {

@@ -47,14 +47,19 @@ test "old labels make room for new ones, a batch at a time" {
 
 // ## The safeguards, which these tests break on purpose
 
-// Returns the rule that an edit breaks, on a printer that has printed the first of three labels.
-// Batch 2 is waiting, and batch 3 is canceled.
-fn broken_rule(is_open: Bool = false, make_edit: fn(edit State) fails Rejection) -> Text {
+// Returns the rule that an edit breaks, on a printer that has printed the first of three labels
+// and this many rows of the second. Batch 2 is waiting, and batch 3 is canceled.
+fn broken_rule(
+  is_open: Bool = false,
+  rows: Size = 0,
+  make_edit: fn(edit State) fails Rejection,
+) -> Text {
   var before = ready_printer()
   _ = before.submit("t", 3, Map())
   _ = before.submit("t", 1, Map())
   before.cancel(before.submit("t", 1, Map()))
   before.feed(stock.height)
+  before.feed(rows)
   if is_open { before.handle(:open) }
 
   var after = copy before, tx = saved_state.fake_tx("", Moment.epoch())
@@ -72,8 +77,8 @@ test "a label can't be changed, or come out of turn" {
 }
 
 test "nothing can print with the head open" {
-  expect broken_rule(is_open: false, state => state.record_label(:good)) == "none"
-  expect broken_rule(is_open: true, state => state.record_label(:good))
+  expect broken_rule(is_open: false, make_edit: state => state.record_label(:good)) == "none"
+  expect broken_rule(is_open: true, make_edit: state => state.record_label(:good))
     == "nothing prints through a fault"
 }
 
@@ -149,5 +154,21 @@ test "the queue can't lose a batch, repeat one, change its order or hold one tha
 test "a canceled batch stays canceled" {
   expect "a batch stays as it was asked for" == broken_rule(make_edit: state => {
     _ = state.batches.update(3, batch => { batch.is_canceled = false })
+  })
+}
+
+test "a half-printed label can't vanish, pass to another batch or be recorded wrongly" {
+  rule = "a label is recorded as it was printed"
+  expect broken_rule(rows: 4, make_edit: state => state.cancel(1)) == "none"
+  expect broken_rule(rows: 4, make_edit: state => { _ = state.mechanism.spoil() }) == rule
+  expect broken_rule(rows: 4, make_edit: state => state.record_spoiled(3)) == rule
+  expect rule == broken_rule(rows: 4, make_edit: state => {
+    _ = state.batches.update(1, batch => { batch.is_canceled = true })
+    state.queue = [2]
+  })
+
+  expect rule == broken_rule(make_edit: state => {
+    state.feed(stock.height)
+    _ = state.labels.update((1, 2), label => { label.position = 1 })
   })
 }
