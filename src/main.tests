@@ -411,6 +411,28 @@ test "clients that print while others cause faults get each serial number once" 
   })
 }
 
+// Its runs are short, so it tries many more orders than the one above.
+test "a cancellation and a jam that race a label's last step leave no gap or repeat" {
+  with_server(() => {
+    expect send("COUNTER n 1\nTEMPLATE t 9 30\nTEXT 0 0 9 9 \{#n}\nEND") == "OK\nOK"
+    expect send_on("operator", "OPEN\nLOAD 9 30 9\nCLOSE") == "OK\nOK\nOK"
+    expect send("PRINT t 1\nPRINT t 1") == "OK 1\nOK 2"
+    wait(each(49ms, 50ms))  // The first label ends in 50 ms.
+    (cancel, jam) =
+      simulate(only: [], () => tasks.all(() => send("CANCEL 1"), () => send_on("operator", "JAM")))
+    expect jam == "OK"
+    expect send("LABELS 2\nOPEN\nCLOSE") == "OK 0\nOK\nOK"
+
+    wait(100ms)
+    if cancel == "OK" {
+      expect good_serials(2) == ["1"]
+    } else {
+      expect cancel == "ERR ended batch 1 has ended"
+      expect good_serials(2) == ["1", "2"]
+    }
+  })
+}
+
 // This runs many times, each with a different fault inside `simulate`: a crash, a power loss, a
 // full disk or a failed sync, at each write and sync in turn.
 test "whatever fails, a confirmed batch is printed, and each serial number is used once" {
