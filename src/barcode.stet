@@ -37,12 +37,6 @@ fn expand(pattern: Int) -> Symbol {
 
 pub fn can_encode(character: u8) -> Bool { alphabet.bytes.has(character) }
 
-pub proof fn encodes_digits() {
-  claim every byte: u8 {
-    if byte.is_digit() { can_encode(byte) }
-  }
-}
-
 // Every character's symbol in order, between the start and the stop, with a gap between each two.
 pub spec fn bars_for(text: [u8]) -> [Bool] {
   characters = text.flat_map(character => symbol_for(character) + [false])

@@ -34,18 +34,9 @@ pub fn Counter.format(self, number: Int) -> Text {
   claim result == zero_padded(number, @digits)
 
   // All of its numbers are equally long.
-  claim if 0 <= number < @end() { content.is_digits(result) and result.size == @digits } by {
-    has_few_digits(number, @digits)
-  }
+  claim if 0 <= number < @end() { content.is_digits(result) and result.size == @digits }
 
   number.zero_pad(@digits)
-}
-
-proof fn has_few_digits(number: Int, digits: Int) {
-  require digits >= 1, 0 <= number < Int(10).power(digits)
-  claim signed_decimal(number).size <= digits
-
-  if number >= 10 { has_few_digits(number / 10, digits - 1) }
 }
 
 expect Counter.starting_at("0998")?.left() == 9002

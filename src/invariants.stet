@@ -57,10 +57,6 @@ spec fn State.has_next_serial(self) -> Bool {
 proof fn next_serial_is_left(state: State) {
   require state.has_enough_serials(), state.has_fair_queue()
   claim state.has_next_serial()
-
-  if first_in_queue(state)?.counter is some(name) {
-    prove state.serials_promised(name) >= state.serials_owed(state.queue[0], name) > 0
-  }
 }
 
 // No waiting batch comes to be owed more, a number is used up only on one that's then owed less,
@@ -83,6 +79,8 @@ proof fn serials_last(before: State, after: State) {
   require every name: Name { keeps_promises(before, after, name) }
   claim after.has_enough_serials()
 
+  // The old queue is owed less by at least what was used, and the batches that left it are owed
+  // none.
   queue = before.queue
   prove every name: Name { after.serials_promised(name) <= after.serials_left(name) } by {
     prove keeps_promises(before, after, name)

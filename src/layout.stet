@@ -185,10 +185,7 @@ fn describe(text: Str, at: Size) -> Text {
   proved require at < text.size and every i in 0..at { text[i] < 128 }
   claim never panics
 
-  proof {
-    utf8_ascii(text.bytes[..at])
-    prove is_utf8(text.bytes[at..])
-  }
+  proof { utf8_ascii(text.bytes[..at]) }
 
   (character, _) = text.bytes[at..].decode_char(0) else panic("all that comes before it is ASCII")
   if font.has_glyph(text[at]) { "'{character}'" } else { "U+{Int(character).hex(4).upper_ascii()}" }

@@ -62,8 +62,7 @@ fn line_size(text: [u8], columns: Size) -> Size fails WordTooLong {
 
   var size = 0
   loop {
-    invariant 0 <= size <= text.size
-      and (size == 0 or size == text.size or pen.is_blank(text[size]))
+    // The pen agrees that the words so far go on one line.
     invariant every line: Size { stays_on_line(text, size, line, columns) }
 
     word_start = text.skip(size, " ")

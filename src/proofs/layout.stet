@@ -12,7 +12,6 @@ proof fn field_still_fits(field: Field, extent: Extent, filling: Filling, sample
   require filling.is_no_longer_than(sample), field_fits(field, extent, sample)
   claim field_fits(field, extent, filling)
 
-  barcode.encodes_digits()
   match field.ink {
     :text(content, style) | :bars(content, style) =>
       pieces_need_no_more(content.pieces, filling, sample, columns_in(field.frame.room(), style))
@@ -27,8 +26,6 @@ proof fn pieces_need_no_more(pieces: [Piece], filling: Filling, sample: Filling,
   if pieces.last() is some(last) {
     first = pieces[..pieces.size - 1]
     pieces_need_no_more(first, filling, sample, columns)
-    prove content.said(pieces, filling) == content.said(first, filling) + last.says(filling)
-    prove content.said(pieces, sample) == content.said(first, sample) + last.says(sample)
     has_no_more_digits(filling.position, sample.position)
     ends_need_no_more(
       content.said(first, filling),
@@ -48,8 +45,10 @@ proof fn ends_need_no_more(text: [u8], end: [u8], other: [u8], other_end: [u8], 
 
   behind = Pen {}.write(text, columns)
   ahead = Pen {}.write(other, columns)
-  pen.writes_in_parts(Pen {}, text, end, columns)
+
+  // Each pen goes on from where it is.
   pen.writes_in_parts(Pen {}, other, other_end, columns)
+  pen.writes_in_parts(Pen {}, text, end, columns)
   if end == other_end {
     pen.stays_behind(behind, ahead, end, columns)
   } else {

@@ -43,8 +43,6 @@ proof fn splits_at(text: [u8], at: Int, line: Int, columns: Int) {
   require 0 <= at <= text.size
   claim Pen { line }.write(text, columns)
     == Pen { line }.write(text[..at], columns).write(text[at..], columns)
-
-  pen.writes_in_parts(Pen { line }, text[..at], text[at..], columns)
 }
 
 proof fn takes_word(text: [u8], size: Int, start: Int, end: Int, line: Int, columns: Int) {
@@ -59,16 +57,13 @@ proof fn takes_word(text: [u8], size: Int, start: Int, end: Int, line: Int, colu
     whole == Pen { line: line + 1 }.write(text[start..], columns)
   }
 
-  splits_at(text, end, line, columns)
   splits_at(text[..end], start, line, columns)
   splits_at(text[..start], size, line, columns)
-  splits_at(text[start..], end - start, line + 1, columns)
   if start > size {
     pen.writes_spaces(Pen { line }.write(text[..size], columns), text[size..start], columns)
   }
 
   pen.writes_word(Pen { line }.write(text[..start], columns), text[start..end], columns)
-  pen.writes_word(Pen { line: line + 1 }, text[start..end], columns)
 }
 
 proof fn takes_line_end(text: [u8], size: Int, line: Int, columns: Int) {
@@ -80,20 +75,17 @@ proof fn takes_line_end(text: [u8], size: Int, line: Int, columns: Int) {
 
   claim ends_line(text, size, line, columns)
 
-  splits_at(text[..next], size, line, columns)
   if next > size {
     pen.writes_spaces(Pen { line }.write(text[..size], columns), text[size..next], columns)
   }
 
   if next < text.size {
     start = text.skip(next + 1, " ")
-    prove Pen { line }.write(text[..next + 1], columns) == Pen { line: line + 1 }
     if start > next + 1 {
       pen.writes_spaces(Pen { line: line + 1 }, text[next + 1..start], columns)
     }
 
     splits_at(text[..start], next + 1, line, columns)
-    splits_at(text, start, line, columns)
   }
 }
 
@@ -124,9 +116,6 @@ proof fn takes_next(text: [u8], size: Int, start: Int, end: Int, columns: Size) 
 proof fn skips_indent(text: [u8], start: Int, line: Int, columns: Int) {
   require start == text.skip(0, " ")
   claim Pen { line }.write(text, columns) == Pen { line }.write(text[start..], columns)
-
-  splits_at(text, start, line, columns)
-  if start > 0 { pen.writes_spaces(Pen { line }, text[..start], columns) }
 }
 
 // One pass of `wrap`, in terms of the whole text.
@@ -143,8 +132,5 @@ proof fn passes_line(text: [u8], start: Int, end: Int, line: Int, columns: Int) 
 
   claim visible(text[..next]) == visible(text[..start]) + visible(text[start..end])
 
-  prove text[start..].skip(end - start, " ") == text.skip(end, " ") - start
-  prove next_start(text[start..], end - start) == next - start
   prove visible(text[end..next]) == []
-  prove text[..next] == text[..start] + text[start..end] + text[end..next]
 }
