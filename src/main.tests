@@ -417,7 +417,7 @@ test "a cancellation and a jam that race a label's last step leave no gap or rep
     expect send("COUNTER n 1\nTEMPLATE t 9 30\nTEXT 0 0 9 9 \{#n}\nEND") == "OK\nOK"
     expect send_on("operator", "OPEN\nLOAD 9 30 9\nCLOSE") == "OK\nOK\nOK"
     expect send("PRINT t 1\nPRINT t 1") == "OK 1\nOK 2"
-    wait(each(49ms, 50ms))  // The first label ends in 50 ms.
+    wait(each(40ms, 50ms, 60ms))  // The first label ends in about 50 ms.
     (cancel, jam) =
       simulate(only: [], () => tasks.all(() => send("CANCEL 1"), () => send_on("operator", "JAM")))
     expect jam == "OK"
