@@ -84,17 +84,32 @@ The four numbers are the field's area, from the label's top left corner. `turn` 
 - **Placeholders** work in both. `{name}` is a value from `PRINT`, `{#name}` is a counter's serial number, and `{#}` is the label's position in its batch, from 1. Write `{{` or `}}` for a brace.
 
 ## What's proved, and what's tested
-Proved for every change to the printer, given that the store library works as it says:
+The proofs assume that the store library works as it says, and that only this printer has written the data folder. They start from a request that has been parsed, and end at what's saved or at a label's dots.
+
+Proved for every change to the printer (src/safeguards.stet and src/invariants.stet):
 - No two good labels that the printer holds have the same serial number from one counter. Each takes its counter's next number, and nothing else moves a counter, so none is skipped or used again.
+- A counter always has enough numbers for all of its waiting batches.
 - A label moves on or comes out good only if the head is closed, there's no jam, and the stock is the size that its batch needs. A half-printed label doesn't outlast a fault.
+- A batch's stock, its counter and its copy of the template are those of the template when it was accepted. They're never edited, and nor are its values, its quantity or a label's record.
 - A batch counts its good labels and no others.
-- A label's record, and its batch's copy of the template and values, are never edited.
+- The queue has just the batches that are owed labels, in the order that they were accepted. A batch isn't forgotten until it has ended, and it keeps its labels until it's forgotten.
+- Every label of an accepted batch fits, whatever its position and serial number.
 
-Proved of the layout:
-- A label is laid out only if each field's area is on the label, and its content fits that area.
-- Wrapping keeps every visible character, in order.
-- No mark is clipped: each lands whole inside its field's area, however it's turned.
+Proved of what the printer does (src/guarantees.stet):
+- An accepted `PRINT` queues a batch with the template, quantity and values that were asked for. Only a `CANCEL` that names a batch cancels it.
+- With the right paper, feeding it prints those rows for the first batch, or finishes a good label. That the motor keeps feeding, so that a batch runs to its end, is only tested.
+- Any label that the printer holds can be laid out and drawn without a panic. It shows its batch's template and values, with its own position and serial number.
 
-Checked as it runs: a counter never goes past its last number, and a fetched label still fits.
+Proved of the layout (src/layout.stet):
+- A label is laid out if it fits, and refused if it doesn't. It fits if each field's area is on the label, its content fits that area, and the font or Code 39 has all of its characters.
+- Once its placeholders are filled, a text keeps every visible character, in order, and a barcode has every character's symbol, in order. Where the lines break, and that the spaces between words are kept, is only tested.
+- A dot is black just where a glyph, a bar or a box has one, once that's scaled, aligned and turned. No mark is clipped or leaves its field's area. A spoiled label has just its first rows.
 
-Only tested: that the dots spell the right text and serial number, that a field which does fit is accepted, that a batch's later labels fit if it was accepted, that a batch runs to its end, the speed, the protocol, and that what's confirmed survives a crash. The barcodes are read back by a test's own decoder, and haven't met a real scanner.
+Checked as it runs: the named rules in src/safeguards.stet, before each change is saved, and that a counter never goes past its last number.
+
+Only tested:
+- The shapes of the glyphs and of Code 39's symbols. The barcodes are read back by a test's own decoder, and haven't met a real scanner.
+- Parsing requests and templates, writing replies, and that a valid request is accepted.
+- How much of a roll is left, the count of spoiled labels, and which old batches are forgotten.
+- The speed, also when a fault or a cancellation comes in the middle of a step.
+- That what's confirmed survives a crash.

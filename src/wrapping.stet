@@ -17,6 +17,7 @@ pub fn wrap(text: [u8], columns: Size) -> List<List<u8>> fails WordTooLong {
     every line in result { line.size <= columns }
   }
 
+  // A line has only the text's own bytes, and no line feed, for which there's no glyph.
   claim if succeeds {
     every line in result {
       every byte in line { byte != '\n' and text.has(byte) }
