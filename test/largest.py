@@ -1,52 +1,9 @@
 #!/usr/bin/env python3
-"""Runs the largest requests through the built printer, and kills it in the middle of a batch.
-
-The test runner sets PROGRAM and PORT, and starts this in an empty folder.
-"""
-import os
-import socket
-import subprocess
+"""Runs the largest requests through the built printer, and kills it in the middle of a batch."""
 import time
 from concurrent.futures import ThreadPoolExecutor
 
-PORT = int(os.environ["PORT"])
-
-
-def start_printer():
-    command = [os.environ["PROGRAM"], "--listen", f"127.0.0.1:{PORT}", "--speed", "1000000"]
-    process = subprocess.Popen(command, stdout=subprocess.PIPE)
-    assert process.stdout.readline().startswith(b"listening on")
-    return process
-
-
-class Client:
-    def __init__(self):
-        self.stream = socket.create_connection(("127.0.0.1", PORT), timeout=120).makefile("rw")
-
-    def ask(self, request):
-        self.stream.write(request + "\n")
-        self.stream.flush()
-        reply = self.stream.readline().rstrip("\n")
-        assert reply.startswith("OK"), f"{request[:40]} got {reply}"
-        return reply.split()[1:]
-
-    def listing(self, request):
-        return [self.stream.readline().rstrip("\n") for _ in range(int(self.ask(request)[0]))]
-
-    def load(self, width, height):
-        for request in ["OPEN", f"LOAD {width} {height} 1000000", "CLOSE"]:
-            self.ask(request)
-
-    def wait_until_idle(self):
-        while self.ask("STATUS")[0] == "printing":
-            time.sleep(0.02)
-
-    def print_largest(self, field, values=""):
-        """Prints the largest label, with the most fields, and returns the request that fetches it."""
-        self.ask("TEMPLATE largest 2400 2400\n" + f"{field}\n" * 100 + "END")
-        [batch] = self.ask(f"PRINT largest 1 {values}")
-        self.wait_until_idle()
-        return f"LABEL {batch} 1"
+from printer import Client, start_printer
 
 
 def check_largest_labels():
