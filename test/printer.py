@@ -18,12 +18,15 @@ def start_printer():
 
 
 class Client:
-    def __init__(self):
-        self.stream = socket.create_connection(("127.0.0.1", PORT), timeout=120).makefile("rw")
+    def __init__(self, timeout=120):
+        self.stream = socket.create_connection(("127.0.0.1", PORT), timeout).makefile("rw")
 
-    def ask(self, request):
+    def send(self, request):
         self.stream.write(request + "\n")
         self.stream.flush()
+
+    def ask(self, request):
+        self.send(request)
         reply = self.stream.readline().rstrip("\n")
         assert reply.startswith("OK"), f"{request[:40]} got {reply}"
         return reply.split()[1:]
