@@ -1,33 +1,75 @@
 #!/usr/bin/env python3
 """Checks that a crowd of costly requests doesn't keep anyone else from using the printer."""
+import os
+import tempfile
 import time
+from contextlib import contextmanager
 
 from printer import Client, start_printer
 
-# A reply takes milliseconds, and serving the whole crowd takes many times this long.
+# In seconds. A reply takes milliseconds, and serving the costliest crowd takes far longer.
 PATIENCE = 5
 CROWD = 60
 
 
-def check_newcomer():
-    client = Client()
-    client.load(2400, 2400)
-    bars = client.print_largest("BARS 0 0 2400 2400 {v}", "v=" + "A" * 146)
+@contextmanager
+def new_printer():
+    os.chdir(tempfile.mkdtemp(dir="."))
+    printer = start_printer()
+    try:
+        client = Client()
+        client.load(2400, 2400)
+        yield client
+    finally:
+        printer.kill()
+        printer.wait()
 
-    # The listener learns from the first fetch that new clients are costly.
-    Client().listing(bars)
+
+# Each of these prepares one of the costliest requests, and returns it.
+
+
+def fetch_bars(client):
+    return client.print_largest("BARS 0 0 2400 2400 {v}", "v=" + "A" * 146)
+
+
+def fetch_boxes(client):
+    return client.print_largest("BOX 0 0 2400 2400 line=1200")
+
+
+def fetch_text(client):
+    return client.print_largest("TEXT 0 0 2400 2400 {v} scale=4", f"v='{'BBBBBBB ' * 500}'")
+
+
+def print_text(client):
+    client.ask("TEMPLATE wordy 2400 2399\n" + "TEXT 0 0 2400 2399 {v}{v}\n" * 100 + "END")
+    return f"PRINT wordy 1 v='{'a ' * 1024}'"
+
+
+def list_labels(client):
+    client.load(9, 1)
+    client.ask("TEMPLATE dot 9 1\nEND")
+    [batch] = client.ask("PRINT dot 10000")
+    client.wait_until_idle()
+    return f"LABELS {batch}"
+
+
+def check_newcomers(costly):
+    # The listener learns from the first clients what a new one is likely to cost.
+    first = Client()
+    first.ask(costly)
+    first.stream.close()
+
     crowd = []
     for _ in range(CROWD):
         crowd.append(Client())
-        crowd[-1].send(bars)
+        crowd[-1].send(costly)
 
-    for _ in range(20):
+    for request in ["STATUS", "JAM", "OPEN", "CLOSE"] * 5:
         time.sleep(0.05)
-        Client(timeout=PATIENCE).ask("OPEN")
+        Client(timeout=PATIENCE).ask(request)
 
 
-printer = start_printer()
-try:
-    check_newcomer()
-finally:
-    printer.kill()
+for prepare in [fetch_bars, fetch_boxes, fetch_text, print_text, list_labels]:
+    print("a new client is answered during", prepare.__name__, flush=True)
+    with new_printer() as client:
+        check_newcomers(prepare(client))
