@@ -21,6 +21,9 @@ pub const options: listener.Options = listener.Options {
   shutdown_timeout: 4s,
   files_per_connection: 0,
   memory_per_connection: 4 * max_body_size,
+
+  // Otherwise someone who connects to open the head waits behind everyone who's fetching a label.
+  queues_new_callers: false,
 }
 
 pub fn handle_connection(edit connection: listener.Connection) {
