@@ -53,6 +53,13 @@ def list_labels(client):
     return f"LABELS {batch}"
 
 
+def list_templates(client):
+    field = "TEXT 0 0 9 9 " + "{v}." * 1000 + "\n"
+    for number in range(1000):
+        client.ask(f"TEMPLATE t{number} 9 9\n{field * 4}END")
+    return "TEMPLATES"
+
+
 def check_newcomers(costly):
     # The listener learns from the first clients what a new one is likely to cost.
     first = Client()
@@ -69,7 +76,7 @@ def check_newcomers(costly):
         Client(timeout=PATIENCE).ask(request)
 
 
-for prepare in [fetch_bars, fetch_boxes, fetch_text, print_text, list_labels]:
+for prepare in [fetch_bars, fetch_boxes, fetch_text, print_text, list_labels, list_templates]:
     print("a new client is answered during", prepare.__name__, flush=True)
     with new_printer() as client:
         check_newcomers(prepare(client))
