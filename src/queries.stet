@@ -10,8 +10,11 @@ pub fn run(state: State, query: Query) -> Text {
   match query {
     :status => "OK {describe_status(state)}"
     :counters => listing(state.counters.all().map(row => describe_counter(row.key(), row.value())))
-    :templates =>
-      listing(state.templates.all().map(row => describe_template(row.key(), row.value())))
+    :templates => {
+      // `value()` would copy all of each template's fields.
+      templates = state.templates.all()
+      listing(templates.map(row => row.read(template => describe_template(row.key(), template))))
+    }
     :batches => listing(state.batches.all().map(row => describe_batch(row.key(), row.value())))
     :batch(id) => "OK {describe_batch(id, state.batch(id))}"
     :labels(id) => {
