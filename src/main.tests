@@ -275,6 +275,15 @@ test "printing stops while the disk is full, and goes on by itself" {
 
 // ## Speed
 
+test "short labels come out at the printer's speed too" {
+  scenarios.run(main, settings: ["--listen", "127.0.0.1:8090"], () => {
+    expect send("TEMPLATE t 9 9\nEND\nOPEN\nLOAD 9 9 999\nCLOSE") == "OK\nOK\nOK\nOK"
+    expect send("PRINT t 999") == "OK 1"
+    wait(2155ms)  // With the request's 100 ms, that's time for 1,804 rows.
+    expect send("BATCH 1") == "OK 1 queued template=t quantity=999 good=200 spoiled=0"
+  })
+}
+
 // At this speed the template dot, which has one row, takes a single step of a second.
 fn with_slow_server(scenario: fn()) {
   scenarios.run(main, settings: ["--listen", "127.0.0.1:8090", "--speed", "1"], () => {
