@@ -284,6 +284,34 @@ test "short labels come out at the printer's speed too" {
   })
 }
 
+// These are bounded so that a run has at most a thousand steps to save.
+type TestSpeed = Int where 1 <= it <= 2_000
+type TestHeight = Int where 1 <= it <= 250
+
+test "the paper is never ahead of its speed, and never more than a step behind" (
+  speed: TestSpeed,
+  height: TestHeight,
+) {
+  set_time_limit(120s)
+  scenarios.run(main, settings: ["--listen", "127.0.0.1:8090", "--speed", "{speed}"], () => {
+    expect send("TEMPLATE t 9 {height}\nEND\nOPEN\nLOAD 9 {height} 9999\nCLOSE\nPRINT t 9999")
+      == "OK\nOK\nOK\nOK\nOK 1"
+    wait(400ms)
+    status = send("STATUS")
+    rows = (9999 - number_in(status, "left")) * height + number_in(status, "row")
+
+    // It has had half a second, and a timer may be a millisecond late.
+    step = min(height, speed.ceil_div(10))
+    expect rows <= speed * 500 / 1000
+    expect rows + step > speed * 499 / 1000
+  })
+}
+
+fn number_in(reply: Str, name: Str) -> Int {
+  reply.words().filter_map(word => word.strip_prefix("{name}=")?.to_int()).first()
+    else panic("the reply has that number")
+}
+
 // At this speed the template dot, which has one row, takes a single step of a second.
 fn with_slow_server(scenario: fn()) {
   scenarios.run(main, settings: ["--listen", "127.0.0.1:8090", "--speed", "1"], () => {
