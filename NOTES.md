@@ -27,6 +27,7 @@ SPEC.md is a short brief, so these were decided without the owner.
 - A box's line is drawn inside its area, and can be up to half of the shorter side, rounded up, which makes it solid.
 - A new printer has no roll. Paper can't jam while the head is open. A spoiled label uses up a label of the roll.
 - The paper moves in steps of a tenth of a second, or a row if that takes longer, and a fault stops it at the last whole step. The time of a step that a fault or a cancellation interrupts counts toward no label. A restart isn't a fault: the label under the head goes on from that step.
+- If the machine or its disk can't keep up with `--speed`, the paper slows down. Afterward it makes up at most a step and 10 ms.
 - While its progress can't be saved, the paper doesn't move, though `STATUS` still says `printing`.
 - Past 1,000 batches or 100,000 labels, the oldest batch that has ended is forgotten, along with its labels.
 - Blank lines are ignored. A connection is closed after five idle minutes.

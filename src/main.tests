@@ -284,7 +284,7 @@ test "short labels come out at the printer's speed too" {
   })
 }
 
-// These are bounded so that a run has at most a thousand steps to save.
+// These give steps from under a millisecond to a second long.
 type TestSpeed = Int where 1 <= it <= 2_000
 type TestHeight = Int where 1 <= it <= 250
 
@@ -300,10 +300,11 @@ test "the paper is never ahead of its speed, and never more than a step behind" 
     status = send("STATUS")
     rows = (9999 - number_in(status, "left")) * height + number_in(status, "row")
 
-    // It has had half a second, and a timer may be a millisecond late.
+    // It has had half a second, give or take 5 ms for the requests and the last save. The simulated
+    // disk can save 250 labels a second.
     step = min(height, speed.ceil_div(10))
-    expect rows <= speed * 500 / 1000
-    expect rows + step > speed * 499 / 1000
+    expect rows <= speed * 505 / 1000
+    expect rows + step > min(speed, 250 * height) * 495 / 1000
   })
 }
 
@@ -364,6 +365,19 @@ test "a step that ends while a cancellation is being saved isn't given to the ne
     expect send("CANCEL 1") == "OK"
     set_disk_fault(:ok)
     expect_label_in_a_second(2)
+  })
+}
+
+test "the paper doesn't rush to make up for a stall" {
+  with_slow_server(() => {
+    expect send("PRINT dot 1\nPRINT dot 1\nPRINT dot 1") == "OK 1\nOK 2\nOK 3"
+    set_disk_fault(:slow(5s))
+    wait(1s)
+    set_disk_fault(:ok)
+
+    // The first label is saved after 6 s, and the second was printed meanwhile.
+    wait(5s)
+    expect_label_in_a_second(3)
   })
 }
 

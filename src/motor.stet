@@ -10,6 +10,10 @@ pub type Speed = Int where 1 <= it <= 1_000_000
 // label.
 const steps_per_second = 10
 
+// Timers fire a little late, and the next steps make up for that. They don't for a longer stall,
+// since labels would then come out in a rush.
+const max_lag = 10ms
+
 const retry_delay = 1s
 
 // Runs until the server shuts down.
@@ -38,10 +42,11 @@ fn print_until_stopped(speed: Speed) {
   var next_work = database.state().work(), step_began = Clock.monotonic()
   while next_work is some(work) {
     rows = min(work.rows_left, speed.ceil_div(steps_per_second))
-    if not keep_at(work, until: step_began + 1s * rows / speed) { return }
+    step_ends = step_began + 1s * rows / speed
+    if not keep_at(work, until: step_ends) { return }
 
     // Saving one step counts toward the time of the next, or it would slow the paper down.
-    step_began = Clock.monotonic()
+    step_began = max(step_ends, Clock.monotonic() - max_lag)
     next_work = database.change(rules.no_caller(), (state, _) => {
       if state.work() != work { return none }  // `keep_at` can't see a change until it's saved.
       state.feed(rows)
