@@ -30,6 +30,37 @@ pub fn prove_request(edit state: State, command: Command) -> Text {
   commands.run(edit state, command)
 }
 
+// The safeguards trust what the State says of the head and the paper, and this is where that comes
+// from.
+pub fn prove_faults(edit state: State, command: Command) {
+  spec was = old state.mechanism
+
+  // A fault is never refused, except for a jam while the head is open.
+  claim if command is :handle(:open | :run_out) or (command is :handle(:jam) and not was.is_open) {
+    succeeds
+  }
+
+  // It takes effect at once, and lasts until it's cleared.
+  claim if succeeds {
+    now = state.mechanism
+    now.is_open == (command is :handle(:open) or (was.is_open and command is not :handle(:close)))
+      and now.is_jammed
+        == (command is :handle(:jam) or (was.is_jammed and command is not :handle(:open)))
+      and match command {
+        :handle(:load(roll)) => was.is_open and now.roll == roll
+        :handle(:run_out) => now.roll is none
+        else => now.roll is none or now.roll?.stock == was.roll?.stock
+      }
+  }
+
+  // No request prints, so a label that one interrupts can't pass for a good one.
+  claim if succeeds {
+    state.mechanism.rows_done <= was.rows_done and state.has_no_new_good_label(old state)
+  }
+
+  _ = commands.run(edit state, command)
+}
+
 pub fn prove_feeding(edit state: State, rows: Size) {
   spec mechanism = old state.mechanism
 
@@ -41,6 +72,17 @@ pub fn prove_feeding(edit state: State, rows: Size) {
       state.batches.row((old state.queue)[0])?.good == batch.good + 1
     }
   }
+
+  // No label is good until it has all of its rows.
+  claim if first_in_queue(old state) is some(batch)
+      and mechanism.rows_done + rows < batch.stock.height {
+    state.has_no_new_good_label(old state)
+  }
+
+  // Feeding neither causes a fault nor clears one, though it may use up the roll.
+  claim state.mechanism.is_open == mechanism.is_open
+    and state.mechanism.is_jammed == mechanism.is_jammed
+    and (state.mechanism.roll is none or state.mechanism.roll?.stock == mechanism.roll?.stock)
 
   // Feeding cancels no batch.
   claim every id: BatchId {
@@ -77,6 +119,12 @@ pub fn prove_fetching(state: State, key: LabelKey) -> Layout {
 }
 
 spec fn State.is_canceled(self, id: BatchId) -> Bool { @batches.row(id)?.is_canceled == true }
+
+spec fn State.has_no_new_good_label(self, before: State) -> Bool {
+  every key: LabelKey {
+    if @labels.row(key)?.outcome == :good { before.labels.row(key)?.outcome == :good }
+  }
+}
 
 spec fn State.serial_on(self, label: Label) -> [u8] {
   serial = label.serial else return []
