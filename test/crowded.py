@@ -71,6 +71,9 @@ def check_newcomers(costly):
         crowd.append(Client())
         crowd[-1].send(costly)
 
+    # A change is confirmed at once, even if the client has already sent a costly request after it.
+    Client(timeout=PATIENCE).ask(f"COUNTER early 1\n{costly}")
+
     for request in ["STATUS", "JAM", "OPEN", "CLOSE"] * 5:
         time.sleep(0.05)
         Client(timeout=PATIENCE).ask(request)
