@@ -30,5 +30,6 @@ SPEC.md is a short brief, so these were decided without the owner.
 - If the machine or its disk can't keep up with `--speed`, the paper slows down. Afterward it makes up at most a step and 10 ms.
 - While its progress can't be saved, the paper doesn't move, though `STATUS` still says `printing`.
 - Past 1,000 batches or 100,000 labels, the oldest batch that has ended is forgotten, along with its labels.
+- Requests that are sent together run in order. A reply may wait for the later ones to be saved, but never for a label to be drawn.
 - Blank lines are ignored. A connection is closed after five idle minutes.
 - The limits are 2,400 dots a side, 10,000 labels a batch, 1,000,000 labels a roll, 18 digits a serial number, 100 waiting batches, 1,000 templates and 10,000 counters. A name has up to 64 letters, digits, `_` or `-`. A line has up to 4,096 bytes, and so does a field's text once it's filled in. A template has up to 100 fields in 16,384 bytes.

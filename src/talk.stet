@@ -80,7 +80,9 @@ fn send_label(edit connection: listener.Connection, key: LabelKey) {
   extent = layout.extent
   heading = "OK {extent.height} size={extent.describe()} {queries.describe_label(state, label)}\n"
 
-  // A large, crowded label takes long enough to draw that it would hold up the paper.
+  // A large, crowded label takes long enough to draw that it would hold up the paper, and any
+  // replies that `send` has held back.
+  connection.flush()
   connection.reserve_memory(extent.width * extent.height)
   dots = cores.compute(() => Frozen.of(label.draw(layout))) else fail listener.EndReason.full
 
