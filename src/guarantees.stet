@@ -20,7 +20,17 @@ pub fn prove_request(edit state: State, command: Command) -> Text {
       and identical(design.values, values)
   }
 
-  // No request cancels a batch, except a CANCEL that names it.
+  // A counter starts where it was asked to, and a template replaces any that had its name.
+  claim if succeeds and command is :add_counter(name, counter) {
+    state.counters.row(name) == counter
+  }
+
+  claim if succeeds and command is :save_template(name, template) {
+    state.templates.row(name) == template
+  }
+
+  // An accepted CANCEL cancels the batch that it names, and no other request cancels one.
+  claim if succeeds and command is :cancel(id) { state.is_canceled(id) }
   claim every id: BatchId {
     if succeeds and state.is_canceled(id) and not (old state).is_canceled(id) {
       command is :cancel(named) and named == id
