@@ -267,6 +267,8 @@ test "printing stops while the disk is full, and goes on by itself" {
     set_disk_fault(:full)
     wait(10s)
     expect send("LABELS 1") == "OK 0"
+    expect send("STATUS") == "OK printing stock=80x200 left=9 queued=1 batch=1 needs=80x200 row=20"
+    expect send("OPEN") == "ERR down the change couldn't be saved"
     set_disk_fault(:ok)
     wait(10s)
     expect send("LABELS 1") == "OK 1\n1 good position=1 serial=1"
