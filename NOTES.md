@@ -7,6 +7,13 @@ SPEC.md is a short brief, so these were decided without the owner.
 - **May a spoiled label show a serial number?** Yes: it keeps the rows that were printed before the fault. It's listed as spoiled, and its number goes on the next good label.
 - **Does a field that overlaps another "fit"?** Yes. Each field has to fit its own area, and each area has to be on the label. Where areas overlap, their ink adds up, as it has to for a box around text.
 - **Who may use the printer?** Anyone who can reach its port, as with a real one.
+- **Should a `PRINT` that's sent twice print once?** It prints twice, with new serial numbers, so a client that lost a reply has to look at `BATCHES`. The alternative is a job name that makes a repeat harmless.
+- **May a client send a job and hang up without reading the replies?** Not safely. A short job runs, but one of over about 8 KB stops partway, since its replies can't be sent. The alternative is to go on with whatever has arrived, though TCP may still drop the rest.
+- **Should a fault be able to spoil a short label?** It can't spoil one that takes a single step, which is up to 80 rows at the default speed, or any label in its first step. A lower `--speed` makes the steps shorter in rows. The alternative is to count the rows of a step that's interrupted.
+- **Is it enough to keep 1,000 batches and 100,000 labels?** Older ones are forgotten without notice, even if nobody fetched them. The alternative is to refuse a `PRINT` until a client removes some.
+- **Should an unused counter be removable?** None is, so once there are 10,000, no more can ever be added to that data folder.
+- **Should `STATUS` say when the disk is full?** It says `printing`, and only the log and the replies to changes tell. The alternative is another status word, which clients would have to know.
+- **Should a small label be drawn ahead of costly ones?** It waits its turn. The costliest label takes over a second to draw, so thirty of those hold up other fetches for several seconds. Printing and other requests don't wait for them.
 
 ## Rules that must always hold
 1. Whatever goes wrong with the paper, each serial number is on exactly one good label. None is repeated, and none is skipped.

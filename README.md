@@ -70,7 +70,7 @@ A request is a line of words, quoted as in a shell. A reply is `OK …` or `ERR 
 
 `OPEN`, `JAM`, `RUNOUT` and `CANCEL` spoil a label that's partly printed. Once a fault is cleared, the printer goes on by itself, and the spoiled label's serial number goes on the next good one.
 
-src/rejection.stet explains each `reason`. The printer closes the connection after three: `unknown`, `too_long` and `busy`. After `ERR unsure` or no reply, look at `BATCHES` before you send a `PRINT` again.
+src/rejection.stet explains each `reason`. The printer closes the connection after three: `unknown`, `too_long` and `busy`. After `ERR unsure` or no reply, look at `BATCHES` before you send a `PRINT` again. Read every reply before you hang up, or the rest of a long job may never run.
 
 ## Fields
     TEXT x y width height text [scale=1] [align=left] [turn=0]
@@ -96,12 +96,15 @@ Proved for every change to the printer (src/safeguards.stet and src/invariants.s
 - Every label of an accepted batch fits, whatever its position and serial number.
 
 Proved of what the printer does (src/guarantees.stet):
-- An accepted `PRINT` queues a batch with the template, quantity and values that were asked for. Only a `CANCEL` that names a batch cancels it.
+- An accepted `PRINT` queues a batch with the template, quantity and values that were asked for. An accepted `COUNTER` or `TEMPLATE` stores what was sent.
+- An accepted `CANCEL` cancels the batch that it names, and nothing else cancels one.
+- `OPEN`, `JAM` and `RUNOUT` take effect when they're saved, and only the right command clears each. The stock changes only by a `LOAD` with the head open, or by running out.
+- A label is good only once all of its rows have been fed. No request prints a row.
 - With the right paper, feeding it prints those rows for the first batch, or finishes a good label. That the motor keeps feeding, so that a batch runs to its end, is only tested.
 - Any label that the printer holds can be laid out and drawn without a panic. It shows its batch's template and values, with its own position and serial number.
 
 Proved of the layout (src/layout.stet):
-- A label is laid out if it fits, and refused if it doesn't. It fits if each field's area is on the label, its content fits that area, and the font or Code 39 has all of its characters.
+- A label is laid out if it fits, and refused if it doesn't. It fits if each field's area is on the label, its content fits that area, and the font or Code 39 has all of its characters. A text can't be over 4,096 bytes, and a barcode can't be empty.
 - Once its placeholders are filled, a text keeps every visible character, in order, and a barcode has every character's symbol, in order. Where the lines break, and that the spaces between words are kept, is only tested.
 - A dot is black just where a glyph, a bar or a box has one, once that's scaled, aligned and turned. No mark is clipped or leaves its field's area. A spoiled label has just its first rows.
 
@@ -109,7 +112,8 @@ Checked as it runs: the named rules in src/safeguards.stet, before each change i
 
 Only tested:
 - The shapes of the glyphs and of Code 39's symbols. The barcodes are read back by a test's own decoder, and haven't met a real scanner.
-- Parsing requests and templates, writing replies, and that a valid request is accepted.
+- Parsing requests and templates, handing them to the proved code, writing replies, and that a valid request is accepted.
 - How much of a roll is left, the count of spoiled labels, and which old batches are forgotten.
 - The speed, also when a fault or a cancellation comes in the middle of a step.
 - That what's confirmed survives a crash.
+- That costly requests don't keep other clients from polling or working the head.
