@@ -278,7 +278,7 @@ test "printing stops while the disk is full, and goes on by itself" {
 // ## Speed
 
 test "short labels come out at the printer's speed too" {
-  scenarios.run(main, settings: ["--listen", "127.0.0.1:8090"], () => {
+  with_default_server(() => {
     expect send("TEMPLATE t 9 9\nEND\nOPEN\nLOAD 9 9 999\nCLOSE") == "OK\nOK\nOK\nOK"
     expect send("PRINT t 999") == "OK 1"
     wait(2155ms)  // With the request's 100 ms, that's time for 1,804 rows.
@@ -428,6 +428,52 @@ test "a spoiled label is blank from the row where it was stopped" {
     expect send("LABEL 1 1")
       == "OK 200 size=80x200 spoiled position=1 serial=none rows=40\n{rows.join("\n")}"
   })
+}
+
+// ## Hanging up
+// A simulated reset discards unread input, which Linux keeps. So long jobs are in test/hangup.py.
+
+fn with_default_server(scenario: fn()) {
+  scenarios.run(main, settings: ["--listen", "127.0.0.1:8090"], scenario)
+}
+
+// The printer is paused meanwhile, or `write_bytes` would read its replies.
+fn send_unread(job: Str) {
+  scenarios.main_host().pause(500ms)
+  expect write_bytes("sender", job, 100ms).bytes().is_empty()
+}
+
+fn send_and_hang_up(job: Str) {
+  send_unread(job)
+  scenarios.close("sender")
+  wait(2s)
+}
+
+test "a job goes on past fetches and refusals that nobody reads" {
+  with_default_server(() => {
+    expect send("TEMPLATE t 80 200\nEND\nPRINT t 1") == "OK\nOK 1"
+    load_roll(1)
+    wait(1s)
+    send_and_hang_up(
+      "PRINT t 2\nLABEL 1 1\nPRINT t 3\nLABEL 1 1\nPRINT nope 1\nPRINT t 4\nLABEL 1 1\nPRINT t 5\n"
+    )
+    expect quantities() == [1, 2, 3, 4, 5]
+  })
+}
+
+test "a job runs to its end when its sender never reads, whether or not it hangs up" {
+  with_default_server(() => {
+    expect send("TEMPLATE t 812 200\nEND\nOPEN\nLOAD 812 200 1\nCLOSE\nPRINT t 1").ends_with("OK 1")
+    wait(1s)
+    send_unread("LABEL 1 1\nPRINT t 2\nLABEL 1 1\nPRINT t 3\n")
+    if each(true, false) { scenarios.close("sender") }
+    wait(70s)
+    expect quantities() == [1, 2, 3]
+  })
+}
+
+fn quantities() -> List<Int> {
+  send("BATCHES").lines()[1..].map(it => number_in(it, "quantity"))
 }
 
 // ## Many things at once
