@@ -1,11 +1,41 @@
 #!/usr/bin/env python3
 """Sends jobs and hangs up without reading. Only real TCP answers the replies with a reset."""
+import random
 import socket
+import struct
 import time
 
 from printer import PORT, Client, start_printer
 
 FIELDS = 'TEXT 10 10 790 100 "{to}"\nBARS 10 120 790 60 "{#c}"'
+LARGEST_JOB = 32 * 1024
+LONGEST_LINE = 4096
+
+# None of these adds a batch, or stops the job.
+FILLERS = [
+    "\n",
+    "STATUS\n",
+    "BATCHES\r\n",
+    "LABEL 1 1\n",
+    "LABEL 1 2\n",
+    "PRINT nope 1\n",
+    "PRINT ship\n",
+    "OPEN\n",
+    "TEMPLATE ship 50 50\nPRINT ship 1 to=X\nEND\n",
+    "DELETE ship\nTEMPLATE ship 812 200\n" + FIELDS.ljust(2000) + "\nEND\n",
+]
+
+# No part of these may run.
+ENDINGS = [
+    "",
+    "PRINT ship 25 to=X",
+    "PRINT ship 25 to=X\r",
+    "TEMPLATE ship 50 50\nBOX 0 0 5 5\n",
+    "TEMPLATE ship 50 50\nBOX 0 0 5 5\nEND",
+    "FOO\nPRINT ship 1 to=X\n",
+    "PRINT ship 1 to=X".ljust(LONGEST_LINE + 1) + "\nPRINT ship 1 to=X\n",
+    "TEMPLATE ship 50 50\n" + "BOX 0 0 5 5\n" * 101 + "END\nPRINT ship 1 to=X\n",
+]
 
 
 def batches_after(client, last):
@@ -13,10 +43,11 @@ def batches_after(client, last):
     return [words for words in batches if int(words[0]) > last]
 
 
-def check_job(client, job, quantities):
+def check_job(client, job, quantities, resets=False):
     """Checks that the job adds batches of just these quantities, and leaves the template alone."""
     last = max((int(words[0]) for words in batches_after(client, 0)), default=0)
     with socket.create_connection(("127.0.0.1", PORT)) as sender:
+        sender.setsockopt(socket.SOL_SOCKET, socket.SO_LINGER, struct.pack("ii", resets, 0))
         sender.sendall(job.encode())
 
     deadline = time.monotonic() + 20
@@ -43,11 +74,37 @@ def check_plain_jobs(client):
         client.ask("RUNOUT")
 
 
+def draw_job(rng, size):
+    """Returns whole requests of every kind, in just this many bytes, and their batches' quantities."""
+    job, quantities = "", []
+    while len(quantities) < 100:
+        quantity = len(quantities) + 1
+        [width] = rng.choices([0, rng.randrange(500), LONGEST_LINE], weights=[8, 8, 1])
+        part = "".join(rng.choices(FILLERS, k=rng.randrange(3)))
+        part += f"PRINT ship {quantity} to=X".ljust(width) + rng.choice(["\n", "\r\n"])
+        if len(job + part) > size:
+            break
+        job += part
+        quantities.append(quantity)
+    return job.rjust(size, "\n"), quantities
+
+
+def check_drawn_jobs(client):
+    for seed, ending in enumerate(ENDINGS * 4):
+        print("drawn job", seed, flush=True)
+        rng = random.Random(seed)
+        room = LARGEST_JOB - len(ending)
+        job, quantities = draw_job(rng, rng.choice([room, rng.randrange(room)]))
+        for batch in check_job(client, job + ending, quantities, resets=rng.choice([False, True])):
+            client.ask(f"CANCEL {batch}")
+
+
 printer = start_printer()
 try:
     client = Client()
     client.ask("COUNTER c 0001")
     client.ask(f"TEMPLATE ship 812 200\n{FIELDS}\nEND")
     check_plain_jobs(client)
+    check_drawn_jobs(client)
 finally:
     printer.kill()
