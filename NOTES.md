@@ -8,7 +8,6 @@ SPEC.md is a short brief, so these were decided without the owner.
 - **Does a field that overlaps another "fit"?** Yes. Each field has to fit its own area, and each area has to be on the label. Where areas overlap, their ink adds up, as it has to for a box around text.
 - **Who may use the printer?** Anyone who can reach its port, as with a real one.
 - **Should a `PRINT` that's sent twice print once?** It prints twice, with new serial numbers, so a client that lost a reply has to look at `BATCHES`. The alternative is a job name that makes a repeat harmless.
-- **May a client send a job and hang up without reading the replies?** Not safely. A short job runs, but one of over about 8 KB stops partway, since its replies can't be sent. The alternative is to go on with whatever has arrived, though TCP may still drop the rest.
 - **Should a fault be able to spoil a short label?** It can't spoil one that takes a single step, which is up to 80 rows at the default speed, or any label in its first step. A lower `--speed` makes the steps shorter in rows. The alternative is to count the rows of a step that's interrupted.
 - **Is it enough to keep 1,000 batches and 100,000 labels?** Older ones are forgotten without notice, even if nobody fetched them. The alternative is to refuse a `PRINT` until a client removes some.
 - **Should an unused counter be removable?** None is, so once there are 10,000, no more can ever be added to that data folder.
@@ -22,6 +21,7 @@ SPEC.md is a short brief, so these were decided without the owner.
 4. I get as many good labels as I asked for, unless I cancel the batch.
 5. A label shows the template and the values as they were when I asked for it, and never changes afterward.
 6. What the printer has confirmed is still there after a crash or a restart.
+7. Each whole request that reaches the printer runs once, in order, even if I've hung up. Part of a request never runs.
 
 ## Other rules
 - Batches print in the order they were accepted. One that needs other stock holds up those behind it, until the stock is loaded or it's canceled.
@@ -38,5 +38,6 @@ SPEC.md is a short brief, so these were decided without the owner.
 - While its progress can't be saved, the paper doesn't move, though `STATUS` still says `printing`.
 - Past 1,000 batches or 100,000 labels, the oldest batch that has ended is forgotten, along with its labels.
 - Requests that are sent together run in order. A reply may wait for the later ones to be saved, but never for a label to be drawn.
+- If a reply can't be written for a minute, the client counts as gone: the requests that have arrived run without replies, and the connection is reset.
 - Blank lines are ignored. A connection is closed after five idle minutes.
 - The limits are 2,400 dots a side, 10,000 labels a batch, 1,000,000 labels a roll, 18 digits a serial number, 100 waiting batches, 1,000 templates and 10,000 counters. A name has up to 64 letters, digits, `_` or `-`. A line has up to 4,096 bytes, and so does a field's text once it's filled in. A template has up to 100 fields in 16,384 bytes.

@@ -70,7 +70,9 @@ A request is a line of words, quoted as in a shell. A reply is `OK …` or `ERR 
 
 `OPEN`, `JAM`, `RUNOUT` and `CANCEL` spoil a label that's partly printed. Once a fault is cleared, the printer goes on by itself, and the spoiled label's serial number goes on the next good one.
 
-src/rejection.stet explains each `reason`. The printer closes the connection after three: `unknown`, `too_long` and `busy`. After `ERR unsure` or no reply, look at `BATCHES` before you send a `PRINT` again. Read every reply before you hang up, or the rest of a long job may never run.
+src/rejection.stet explains each `reason`. The printer closes the connection after three: `unknown`, `too_long` and `busy`. After `ERR unsure` or no reply, look at `BATCHES` before you send a `PRINT` again.
+
+Every whole request that reaches the printer runs once, in order, even if you've hung up. A last line with no line feed doesn't run, and nor does a template with no `END`. You can close without reading after a job of up to 32 KB that's written in one go on the same machine. TCP itself may drop the end of other jobs. **The safe way to send any job** is to read the replies as you write, and to close only once you have the last one.
 
 ## Fields
     TEXT x y width height text [scale=1] [align=left] [turn=0]
@@ -115,5 +117,6 @@ Only tested:
 - Parsing requests and templates, handing them to the proved code, writing replies, and that a valid request is accepted.
 - How much of a roll is left, the count of spoiled labels, and which old batches are forgotten.
 - The speed, also when a fault or a cancellation comes in the middle of a step.
+- That a job runs after its sender hangs up. That relies on the system's keeping what arrived before a reset, as Linux does.
 - That what's confirmed survives a crash.
 - That costly requests don't keep other clients from polling or working the head.

@@ -6,13 +6,13 @@ import net
 import server/listener
 import server/rules
 import ./batches { LabelKey }
+import ./clients { Client }
 import ./commands
 import ./protocol { Command, Request }
 import ./queries
 import ./rejection { Rejection }
 import ./state { database }
 
-const max_line_size = 4_096
 const max_fields = 100
 const max_body_size = 16_384
 
@@ -27,14 +27,15 @@ pub const options: listener.Options = listener.Options {
 }
 
 pub fn handle_connection(edit connection: listener.Connection) {
+  var client = Client()
   loop {
     connection.mark_idle()  // A shutdown doesn't wait for a connection that is between requests.
-    line = connection.read_line(max_line_size)
+    line = client.read_line(edit connection)
     if line.trim().is_empty() { continue }
 
-    body = if protocol.has_body(line) { read_body(edit connection) } else { [] }
-    respond(edit connection, protocol.parse(line, body)) catch Rejection(rejection) {
-      connection.send("ERR {rejection.reason.name} {rejection.detail}\n")
+    body = if protocol.has_body(line) { read_body(edit client, edit connection) } else { [] }
+    respond(edit client, edit connection, protocol.parse(line, body)) catch Rejection(rejection) {
+      client.send(edit connection, "ERR {rejection.reason.name} {rejection.detail}\n")
 
       // The client may be speaking another protocol, so its later lines mustn't run as commands.
       if rejection.reason is :unknown { return }
@@ -43,10 +44,10 @@ pub fn handle_connection(edit connection: listener.Connection) {
 }
 
 // Reads a template's fields, up to its END.
-fn read_body(edit connection: listener.Connection) -> List<List<u8>> {
+fn read_body(edit client: Client, edit connection: listener.Connection) -> List<List<u8>> {
   var lines = List<List<u8>>(), size = 0
   loop {
-    line = connection.read_line(max_line_size)
+    line = client.read_line(edit connection)
     if line.trim() == "END" { return lines }
     size += line.size + 1
     if not line.trim().is_empty() { lines.push(line) }
@@ -54,11 +55,12 @@ fn read_body(edit connection: listener.Connection) -> List<List<u8>> {
   }
 }
 
-fn respond(edit connection: listener.Connection, request: Request) {
+fn respond(edit client: Client, edit connection: listener.Connection, request: Request) {
   match request {
-    :query(query) => connection.send("{queries.run(database.state(), query)}\n")
-    :fetch(key) => send_label(edit connection, key)
-    :command(command) => connection.send("{run_command(command)}\n")
+    :query(_) | :fetch(_) if client.is_gone() => {}  // All that these do is reply.
+    :query(query) => client.send(edit connection, "{queries.run(database.state(), query)}\n")
+    :fetch(key) => send_label(edit client, edit connection, key)
+    :command(command) => client.send(edit connection, "{run_command(command)}\n")
   }
 }
 
@@ -73,7 +75,7 @@ fn run_command(command: Command) -> Text {
   }
 }
 
-fn send_label(edit connection: listener.Connection, key: LabelKey) {
+fn send_label(edit client: Client, edit connection: listener.Connection, key: LabelKey) {
   state = database.state()
   label = state.label(key)
   layout = state.lay_out(key.0, label)
@@ -82,14 +84,15 @@ fn send_label(edit connection: listener.Connection, key: LabelKey) {
 
   // A large, crowded label takes long enough to draw that it would hold up the paper, and any
   // replies that `send` has held back.
-  connection.flush()
-  connection.reserve_memory(extent.width * extent.height)
+  client.flush(edit connection)
+  client.reserve_memory(edit connection, extent.width * extent.height)
+  if client.is_gone() { return }
   dots = cores.compute(() => Frozen.of(label.draw(layout))) else fail listener.EndReason.full
 
-  connection.send(heading)
+  client.send(edit connection, heading)
   for row in dots.rows {
-    connection.send(row)
-    connection.send("\n")
+    client.send(edit connection, row)
+    client.send(edit connection, "\n")
   }
 }
 
