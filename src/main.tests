@@ -12,6 +12,11 @@ fn with_server(scenario: fn()) {
   scenarios.run(main, settings: ["--listen", "127.0.0.1:8090", "--speed", "200"], scenario)
 }
 
+// The default speed is 800 rows a second, in steps of 80.
+fn with_default_server(scenario: fn()) {
+  scenarios.run(main, settings: ["--listen", "127.0.0.1:8090"], scenario)
+}
+
 // Sends a request on the named connection, which stays open. Returns the reply, which is empty if
 // there wasn't one. Each call takes 100 ms.
 fn send_on(connection: Str, request: Str) -> Text {
@@ -393,6 +398,75 @@ test "requests that leave the label under the head alone don't slow it down" {
   })
 }
 
+// ## Where a fault stops the paper
+
+// Adds the counter n and the template t, which shows it, and loads ten labels for it.
+fn prepare_labels(height: Int) {
+  expect send("COUNTER n 041\nTEMPLATE t 100 {height}\nTEXT 0 0 100 9 \{#n}\nEND") == "OK\nOK"
+  expect send("OPEN\nLOAD 100 {height} 10\nCLOSE") == "OK\nOK\nOK"
+}
+
+// Sends a second request this long after the first, which may be sooner than `send` returns.
+fn send_apart(first: Str, delay: Duration, second: Str) {
+  replies = tasks.all(
+    () => send(first),
+    () => {
+      _ = tasks.sleep(delay)
+      send_on("operator", second)
+    },
+  )
+  expect replies.0.starts_with("OK") and replies.1.starts_with("OK")
+}
+
+test "a jam spoils a label that takes a single step" {
+  with_default_server(() => {
+    prepare_labels(80)
+    send_apart("PRINT t 2", 50ms, "JAM")
+    expect send("OPEN\nCLOSE") == "OK\nOK"
+    wait(1s)
+    rows = number_in(send("LABELS 1"), "rows")
+    expect 32 <= rows <= 48
+    expect send("LABELS 1") == """
+      OK 3
+      1 spoiled position=1 serial=041 rows={rows}
+      2 good position=1 serial=041
+      3 good position=2 serial=042
+      """
+    expect send("STATUS") == "OK idle stock=100x80 left=7 queued=0"
+  })
+}
+
+test "a cancellation stops the paper between two steps" {
+  with_default_server(() => {
+    prepare_labels(200)
+    send_apart("PRINT t 2", 150ms, "CANCEL 1")
+    rows = number_in(send("LABELS 1"), "rows")
+    expect 112 <= rows <= 128
+    expect send("LABELS 1") == "OK 1\n1 spoiled position=1 serial=041 rows={rows}"
+    expect send("COUNTERS") == "OK 1\nn next=041 left=959"
+  })
+}
+
+test "canceling a batch that waits spoils nothing" {
+  with_default_server(() => {
+    prepare_labels(200)
+    send_apart("PRINT t 2\nPRINT t 1", 150ms, "CANCEL 2")
+    wait(1s)
+    expect send("BATCH 1\nLABELS 2") == "OK 1 done template=t quantity=2 good=2 spoiled=0\nOK 0"
+  })
+}
+
+test "a jam before the first whole row spoils nothing, however long it lasts" {
+  with_slow_server(() => {
+    prepare_labels(80)
+    send_apart("PRINT t 1", 500ms, "JAM")
+    expect send("LABELS 1") == "OK 0"
+    wait(5s)
+    expect send("OPEN\nLABELS 1") == "OK\nOK 0"
+    expect number_in(send("STATUS"), "left") == 10
+  })
+}
+
 // ## Fetching labels
 
 test "a label shows its own number, and the template as it was when the batch was accepted" {
@@ -432,10 +506,6 @@ test "a spoiled label is blank from the row where it was stopped" {
 
 // ## Hanging up
 // A simulated reset discards unread input, which Linux keeps. So long jobs are in test/hangup.py.
-
-fn with_default_server(scenario: fn()) {
-  scenarios.run(main, settings: ["--listen", "127.0.0.1:8090"], scenario)
-}
 
 // The printer is paused meanwhile, or `write_bytes` would read its replies.
 fn send_unread(job: Str) {
