@@ -467,6 +467,91 @@ test "a jam before the first whole row spoils nothing, however long it lasts" {
   })
 }
 
+table Stop | request: Str {
+  open     | "OPEN"
+  jam      | "JAM"
+  run_out  | "RUNOUT"
+  cancel   | "CANCEL 1"
+}
+
+type TestDelay = Int where 1 <= it <= 400  // In milliseconds. At 0, either may come first.
+
+// The rows on all of batch 1's labels.
+fn rows_printed(height: Int) -> Int {
+  send("LABELS 1").lines()[1..].sum(label => {
+    if label.contains(" good ") { return height }
+    expect 0 < number_in(label, "rows") < height
+    number_in(label, "rows")
+  })
+}
+
+test "wherever the paper is stopped, it has the rows for just the time that it could move" (
+  speed: TestSpeed,
+  height: TestHeight,
+  stops: [(TestDelay, Stop); 2],
+) {
+  set_time_limit(120s)
+  scenarios.run(main, settings: ["--listen", "127.0.0.1:8090", "--speed", "{speed}"], () => {
+    expect send("TEMPLATE t 9 {height}\nEND\nPRINT t 9999") == "OK\nOK 1"
+    for (delay, stop) in stops {
+      earlier = rows_printed(height)
+      expect send("OPEN\nLOAD 10 {height} 9999\nCLOSE") == "OK\nOK\nOK"  // the wrong stock
+      expect send("OPEN\nLOAD 9 {height} 9999") == "OK\nOK"
+      send_apart("CLOSE", delay * 1ms, stop.request)
+
+      // That's to within 10 ms. The simulated disk can save 250 labels a second.
+      rows = rows_printed(height) - earlier
+      expect min(speed, 250 * height) * (delay - 10) / 1000 <= rows <= speed * (delay + 10) / 1000
+      if stop is :cancel { break }
+    }
+  })
+}
+
+test "the paper's movement while a step is being saved counts too" {
+  with_default_server(() => {
+    height = each(80, 200)
+    prepare_labels(height)
+    expect send("PRINT t 9") == "OK 1"
+    wait(50ms)
+    set_disk_fault(:slow(50ms))
+    wait(95ms)  // The second step ended 45 ms ago.
+    expect send(each(Stop.all).request) == "OK"
+    expect 188 <= rows_printed(height) <= 204
+  })
+}
+
+test "faults and a cancellation that come at once spoil just one label" {
+  scenarios.run(main, settings: ["--listen", "127.0.0.1:8090", "--speed", "20"], () => {
+    prepare_labels(80)
+    expect send("PRINT t 1\nPRINT t 1") == "OK 1\nOK 2"
+    wait(each(70ms, 95ms))  // A step has two rows, and the paper is partway through its second.
+    jobs = ["OPEN\nCLOSE\nOPEN", "CANCEL 1", "RUNOUT"]
+    _ = simulate(only: [], () => tasks.map_index(3, i => send_on("{i}", jobs[i])))
+    expect send("BATCHES").lines()[1..].map(batch => number_in(batch, "spoiled")) == [1, 0]
+  })
+}
+
+test "time when the printer was off, or couldn't save, counts for no rows" {
+  with_default_server(() => {
+    prepare_labels(800)
+    expect send("PRINT t 1") == "OK 1"
+    wait(50ms)
+    if each(true, false) {
+      set_disk_fault(:full)
+      wait(500ms)
+      set_disk_fault(:ok)
+    } else {
+      scenarios.close("client")
+      power_loss()
+      wait(5s)
+      start([])
+    }
+
+    expect send("JAM") == "OK"
+    expect 80 <= rows_printed(800) <= 88
+  })
+}
+
 // ## Fetching labels
 
 test "a label shows its own number, and the template as it was when the batch was accepted" {
