@@ -8,7 +8,6 @@ SPEC.md is a short brief, so these were decided without the owner.
 - **Does a field that overlaps another "fit"?** Yes. Each field has to fit its own area, and each area has to be on the label. Where areas overlap, their ink adds up, as it has to for a box around text.
 - **Who may use the printer?** Anyone who can reach its port, as with a real one.
 - **Should a `PRINT` that's sent twice print once?** It prints twice, with new serial numbers, so a client that lost a reply has to look at `BATCHES`. The alternative is a job name that makes a repeat harmless.
-- **Should a fault be able to spoil a short label?** It can't spoil one that takes a single step, which is up to 80 rows at the default speed, or any label in its first step. A lower `--speed` makes the steps shorter in rows. The alternative is to count the rows of a step that's interrupted.
 - **Is it enough to keep 1,000 batches and 100,000 labels?** Older ones are forgotten without notice, even if nobody fetched them. The alternative is to refuse a `PRINT` until a client removes some.
 - **Should an unused counter be removable?** None is, so once there are 10,000, no more can ever be added to that data folder.
 - **Should `STATUS` say when the disk is full?** It says `printing`, and only the log and the replies to changes tell. The alternative is another status word, which clients would have to know.
@@ -16,7 +15,7 @@ SPEC.md is a short brief, so these were decided without the owner.
 
 ## Rules that must always hold
 1. Whatever goes wrong with the paper, each serial number is on exactly one good label. None is repeated, and none is skipped.
-2. Nothing prints while the head is open, the paper is jammed or out, or the loaded stock is the wrong size.
+2. No row prints for any time when the head was open, the paper was jammed or out, or the loaded stock was the wrong size.
 3. If a field can't fit, I'm told so. It's never clipped, and no character is dropped or replaced.
 4. I get as many good labels as I asked for, unless I cancel the batch.
 5. A label shows the template and the values as they were when I asked for it, and never changes afterward.
@@ -33,7 +32,8 @@ SPEC.md is a short brief, so these were decided without the owner.
 - A word is never split across lines. Spaces at the start and the end of a line are dropped.
 - A box's line is drawn inside its area, and can be up to half of the shorter side, rounded up, which makes it solid.
 - A new printer has no roll. Paper can't jam while the head is open. A spoiled label uses up a label of the roll.
-- The paper moves in steps of a tenth of a second, or a row if that takes longer, and a fault stops it at the last whole step. The time of a step that a fault or a cancellation interrupts counts toward no label. A restart isn't a fault: the label under the head goes on from that step.
+- The paper's progress is saved in steps of a tenth of a second, or a row if that takes longer, and `row=` in `STATUS` shows the last of them. A restart isn't a fault: the label under the head goes on from that step.
+- A fault or a cancellation stops the paper as of when the printer reads it. Time that was spent on part of a row counts toward no label.
 - If the machine or its disk can't keep up with `--speed`, the paper slows down. Afterward it makes up at most a step and 10 ms.
 - While its progress can't be saved, the paper doesn't move, though `STATUS` still says `printing`.
 - Past 1,000 batches or 100,000 labels, the oldest batch that has ended is forgotten, along with its labels.

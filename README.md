@@ -68,7 +68,7 @@ A request is a line of words, quoted as in a shell. A reply is `OK …` or `ERR 
 | `LOAD width height labels` | Replaces the roll, while the head is open |
 | `JAM`, `RUNOUT` | Jams the paper, or ends the roll at once |
 
-`OPEN`, `JAM`, `RUNOUT` and `CANCEL` spoil a label that's partly printed. Once a fault is cleared, the printer goes on by itself, and the spoiled label's serial number goes on the next good one.
+`OPEN`, `JAM`, `RUNOUT` and a `CANCEL` of the printing batch stop the paper at the last whole row that it had reached, give or take 10 ms. If that's at least one row, the label is spoiled: it shows those rows, never all of its rows, and uses up a label of the roll. Once a fault is cleared, the printer goes on by itself, and the spoiled label's serial number goes on the next good one.
 
 src/rejection.stet explains each `reason`. The printer closes the connection after three: `unknown`, `too_long` and `busy`. After `ERR unsure` or no reply, look at `BATCHES` before you send a `PRINT` again.
 
@@ -91,7 +91,7 @@ The proofs assume that the store library works as it says, and that only this pr
 Proved for every change to the printer (src/safeguards.stet and src/invariants.stet):
 - No two good labels that the printer holds have the same serial number from one counter. Each takes its counter's next number, and nothing else moves a counter, so none is skipped or used again.
 - A counter always has enough numbers for all of its waiting batches.
-- A label moves on or comes out good only if the head is closed, there's no jam, and the stock is the size that its batch needs. A half-printed label doesn't outlast a fault.
+- A label gains a row or comes out good only if the head is closed, there's no jam, and the stock is the size that its batch needs. A half-printed label doesn't outlast a fault, and a spoiled one has at least one row, but fewer than the stock has.
 - A batch's stock, its counter and its copy of the template are those of the template when it was accepted. They're never edited, and nor are its values, its quantity or a label's record.
 - A batch counts its good labels and no others.
 - The queue has just the batches that are owed labels, in the order that they were accepted. A batch isn't forgotten until it has ended, and it keeps its labels until it's forgotten.
@@ -101,7 +101,8 @@ Proved of what the printer does (src/guarantees.stet):
 - An accepted `PRINT` queues a batch with the template, quantity and values that were asked for. An accepted `COUNTER` or `TEMPLATE` stores what was sent.
 - An accepted `CANCEL` cancels the batch that it names, and nothing else cancels one.
 - `OPEN`, `JAM` and `RUNOUT` take effect when they're saved, and only the right command clears each. The stock changes only by a `LOAD` with the head open, or by running out.
-- A label is good only once all of its rows have been fed. No request prints a row.
+- A label is good only once all of its rows have been fed. A request prints rows only on a label that it spoils.
+- Given how far the paper has moved since its saved step, a fault or a `CANCEL` of the printing batch spoils the label at just that row, short of its last, and uses up a label of the roll. With no whole row it spoils nothing, and nor does any other request. Movement from before one stop prints nothing at a later one.
 - With the right paper, feeding it prints those rows for the first batch, or finishes a good label. That the motor keeps feeding, so that a batch runs to its end, is only tested.
 - Any label that the printer holds can be laid out and drawn without a panic. It shows its batch's template and values, with its own position and serial number.
 
@@ -116,7 +117,7 @@ Only tested:
 - The shapes of the glyphs and of Code 39's symbols. The barcodes are read back by a test's own decoder, and haven't met a real scanner.
 - Parsing requests and templates, handing them to the proved code, writing replies, and that a valid request is accepted.
 - How much of a roll is left, the count of spoiled labels, and which old batches are forgotten.
-- The speed, also when a fault or a cancellation comes in the middle of a step.
+- The speed, and how far the paper has moved when a fault or a cancellation comes, also while a step is being saved.
 - That a job runs after its sender hangs up. That relies on the system's keeping what arrived before a reset, as Linux does.
 - That what's confirmed survives a crash.
 - That costly requests don't keep other clients from polling or working the head.

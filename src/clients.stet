@@ -15,10 +15,12 @@ pub fn Client.is_gone(self) -> Bool { @leftover is not none }
 
 // Returns the next whole line, without its ending.
 pub fn Client.read_line(edit self, edit connection: Connection) -> List<u8> {
-  if edit @leftover is some(input) { return read_leftover_line(connection.socket, edit input) }
-  connection.read_line(max_line_size) catch :aborted {
-    @mark_gone(connection)
-    @read_line(edit connection)
+  loop {
+    if edit @leftover is some(input) { return read_leftover_line(connection.socket, edit input) }
+    return connection.read_line(max_line_size) catch :aborted {
+      @mark_gone(connection)
+      continue
+    }
   }
 }
 

@@ -37,6 +37,7 @@ type Request =
 
 type Step =
   | request(Request)
+  | request_in_step(Request, Rows)  // It comes once the paper has moved this far, unsaved.
   | reload(Few)  // Opens, loads the stock that's needed and closes, so that runs get to print.
   | feed(Rows)
 
@@ -103,6 +104,15 @@ fn Model.print_row(edit self) -> Bool {
   @rows += 1
   if @rows == height { @put_out_label(true) }
   @rows > 0
+}
+
+// A request that stops the paper finds it this many rows further on, but never at a label's end.
+fn Model.move_before(edit self, request: Request, rows: Int) {
+  is_stop = request is :open | :jam | :run_out
+    or (request is :cancel(age) and @current() == @batch_id(age) - 1)
+  for _ in 0..rows {
+    if is_stop and @needed_height() is some(height) and @rows + 1 < height { _ = @print_row() }
+  }
 }
 
 // Returns the reply, without a rejection's detail.
@@ -180,11 +190,11 @@ fn Model.spell(self, request: Request) -> Text {
 }
 
 // Runs a request as a connection would, and keeps its edits only if it's accepted.
-fn ask(edit state: State, request: Str) -> Text {
+fn ask(edit state: State, request: Str, travel: Travel? = none) -> Text {
   lines = request.lines().map(line => copy line.bytes)
   var draft = copy state
   reply = match protocol.parse(lines[0], lines[1..]) {
-    :command(command) => run(edit draft, command)
+    :command(command) => run(edit draft, command, travel)
     :query(query) => queries.run(draft, query)
     :fetch(_) => panic("`expect_same_dots` fetches the labels")
   } catch Rejection(rejection) {
@@ -200,6 +210,11 @@ fn ask(edit state: State, request: Str) -> Text {
 fn take_step(edit state: State, edit model: Model, step: Step) {
   match step {
     :request(request) => expect ask(edit state, model.spell(request)) == model.answer(request)
+    :request_in_step(request, rows) => {
+      travel = state.work().map(work => Travel { work, rows, rows_of_next_step: 0 })
+      model.move_before(request, rows)
+      expect ask(edit state, model.spell(request), travel) == model.answer(request)
+    }
     :reload(labels) => {
       height = model.needed_height() else 9
       for request in [Request.open, :load(height, labels), :close] {
@@ -289,7 +304,7 @@ fn busy_step(edit rng: random.Rng) -> Step {
   name = TemplateName.all[rng.below(2)]
   word = Word.all[rng.below(3)]
   counter = CounterName.all.get(rng.below(3))
-  match rng.below(24) {
+  match rng.below(25) {
     0 => :request([Request.open, :jam, :run_out, :load(height, few)][rng.below(4)])
     1 => :request(:add_counter(counter else :m))
     2 => :request(:delete(name))
@@ -297,6 +312,7 @@ fn busy_step(edit rng: random.Rng) -> Step {
     4..=6 => :request(:save(name, Form { height, caption: word, counter }))
     7..=9 => :request(:print(name, few, word))
     10..=12 => :reload(few)
+    13 => :request_in_step([Request.jam, :close, :cancel(few)][rng.below(3)], 1 + rng.below(12))
     else => :feed(1 + rng.below(12))
   }
 }

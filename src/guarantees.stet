@@ -8,7 +8,7 @@ part of state
 import ./commands
 import ./protocol { Command }
 
-pub fn prove_request(edit state: State, command: Command) -> Text {
+pub fn prove_request(edit state: State, command: Command, travel: Travel?) -> Text {
   // An accepted PRINT queues the batch that was asked for, and replies with its number.
   claim if succeeds and command is :print(template, quantity, values) {
     state.queue.last() is some(id)
@@ -37,12 +37,12 @@ pub fn prove_request(edit state: State, command: Command) -> Text {
     }
   }
 
-  commands.run(edit state, command)
+  commands.run(edit state, command, travel)
 }
 
 // The safeguards trust what the State says of the head and the paper, and this is where that comes
 // from.
-pub fn prove_faults(edit state: State, command: Command) {
+pub fn prove_faults(edit state: State, command: Command, travel: Travel?) {
   spec was = old state.mechanism
 
   // A fault is never refused, except for a jam while the head is open.
@@ -63,12 +63,51 @@ pub fn prove_faults(edit state: State, command: Command) {
       }
   }
 
-  // No request prints, so a label that one interrupts can't pass for a good one.
+  // A request prints only on a label that it spoils, so that one can't pass for a good one.
   claim if succeeds {
     state.mechanism.rows_done <= was.rows_done and state.has_no_new_good_label(old state)
   }
 
-  _ = commands.run(edit state, command)
+  _ = commands.run(edit state, command, travel)
+}
+
+pub fn prove_stopping(edit state: State, command: Command, travel: Travel) {
+  spec was = old state.mechanism
+  spec is_stop = command is :handle(:open | :jam | :run_out)
+    or (command is :cancel(id) and (old state.queue).first() == id)
+
+  // A stop spoils the label at the row that the paper had reached, short of its last, and that
+  // uses up a label of the roll. With no whole row, nothing is spoiled.
+  claim if succeeds and is_stop and (old state).work() == travel.work {
+    rows = was.rows_done + min(travel.rows, travel.work.rows_left - 1)
+    used = was.labels_left() - state.mechanism.labels_left()
+    (command is :handle(:run_out) or used == min(rows, 1))
+      and if rows > 0 {
+        state.labels.row(travel.work.label)?.outcome is some(:spoiled(shown)) and shown == rows
+      } else {
+        state.has_no_new_label(old state)
+      }
+  }
+
+  // The movement from before a stop prints no row after it, even once the fault is cleared.
+  claim if succeeds {
+    state.stops == old state.stops + if is_stop { 1 } else { 0 }
+  }
+
+  claim if succeeds and travel.work.stops < old state.stops {
+    every key: LabelKey {
+      if state.labels.row(key) is some(label) and (old state).labels.row(key) is none {
+        label.outcome == :spoiled(was.rows_done)
+      }
+    }
+  }
+
+  // No other request touches the label under the head.
+  claim if succeeds and not is_stop {
+    state.mechanism.rows_done == was.rows_done and state.has_no_new_label(old state)
+  }
+
+  _ = commands.run(edit state, command, travel)
 }
 
 pub fn prove_feeding(edit state: State, rows: Size) {
@@ -129,6 +168,12 @@ pub fn prove_fetching(state: State, key: LabelKey) -> Layout {
 }
 
 spec fn State.is_canceled(self, id: BatchId) -> Bool { @batches.row(id)?.is_canceled == true }
+
+spec fn State.has_no_new_label(self, before: State) -> Bool {
+  every key: LabelKey {
+    @labels.row(key) is none or before.labels.row(key) is not none
+  }
+}
 
 spec fn State.has_no_new_good_label(self, before: State) -> Bool {
   every key: LabelKey {

@@ -7,7 +7,7 @@ import system
 import tasks
 import server/listener
 import server/saved_state
-import ./motor { Speed }
+import ./motor { Drive, Motor, Speed }
 import ./state { database }
 import ./talk
 
@@ -36,7 +36,8 @@ fn main() {
   system.private_file_modes()  // so that this machine's other users can't read what it saves
   options = cli.read<Options>("label-printer")
   data: Path = options.data?.path() else "data"
-  with saved_state.Store = database.open_in(data, saved_state.Options {}) {
+  with saved_state.Store = database.open_in(data, saved_state.Options {}),
+      Motor = Drive(options.speed) {
     database.upkeep().run(() => run_listener(options.listen, options.speed))
   }
 }

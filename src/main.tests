@@ -228,7 +228,7 @@ test "a fault spoils the label under the head, and its number goes on the next g
     expect send("LABELS 1") == """
       OK 4
       1 good position=1 serial=7
-      2 spoiled position=2 serial=8 rows=80
+      2 spoiled position=2 serial=8 rows=91
       3 good position=2 serial=8
       4 good position=3 serial=9
       """
@@ -259,7 +259,7 @@ test "canceling a batch partway leaves no gap in the serial numbers" {
     expect send("CANCEL 1") == "OK"
     wait(10s)
     expect send("LABELS 1")
-      == "OK 2\n1 good position=1 serial=1\n2 spoiled position=2 serial=2 rows=80"
+      == "OK 2\n1 good position=1 serial=1\n2 spoiled position=2 serial=2 rows=91"
     expect send("LABELS 2") == "OK 1\n1 good position=1 serial=2"
   })
 }
@@ -536,6 +536,7 @@ test "time when the printer was off, or couldn't save, counts for no rows" {
     prepare_labels(800)
     expect send("PRINT t 1") == "OK 1"
     wait(50ms)
+    var time_on = 0s
     if each(true, false) {
       set_disk_fault(:full)
       wait(500ms)
@@ -544,11 +545,13 @@ test "time when the printer was off, or couldn't save, counts for no rows" {
       scenarios.close("client")
       power_loss()
       wait(5s)
-      start([])
+      started = Clock.monotonic()
+      start([])  // This returns some time after the paper has started.
+      time_on = Clock.monotonic() - started
     }
 
     expect send("JAM") == "OK"
-    expect 80 <= rows_printed(800) <= 88
+    expect 80 <= rows_printed(800) <= 80 + 800 * (time_on.ms() + 10) / 1000
   })
 }
 
@@ -583,9 +586,9 @@ test "a spoiled label is blank from the row where it was stopped" {
     expect send("PRINT solid 1") == "OK 1"
     wait(150ms)
     expect send("JAM") == "OK"
-    rows = List.filled(40, "#".repeat(80)) + List.filled(160, ".".repeat(80))
+    rows = List.filled(50, "#".repeat(80)) + List.filled(150, ".".repeat(80))
     expect send("LABEL 1 1")
-      == "OK 200 size=80x200 spoiled position=1 serial=none rows=40\n{rows.join("\n")}"
+      == "OK 200 size=80x200 spoiled position=1 serial=none rows=50\n{rows.join("\n")}"
   })
 }
 
@@ -675,7 +678,10 @@ test "a cancellation and a jam that race a label's last step leave no gap or rep
     (cancel, jam) =
       simulate(only: [], () => tasks.all(() => send("CANCEL 1"), () => send_on("operator", "JAM")))
     expect jam == "OK"
-    expect send("LABELS 2\nOPEN\nCLOSE") == "OK 0\nOK\nOK"
+
+    // The second label may have had its first rows by the time of the jam.
+    reply = send("BATCH 2\nOPEN\nCLOSE")
+    expect [0, 1].any(n => reply == "OK 2 queued template=t quantity=1 good=0 spoiled={n}\nOK\nOK")
 
     wait(100ms)
     if cancel == "OK" {

@@ -14,6 +14,8 @@ pub data Roll { stock: Extent, left: RollSize }
 // What an operator, or bad luck, can do to the printer.
 pub type Action = open | close | load(Roll) | jam | run_out
 
+pub fn Action.is_fault(self) -> Bool { self is :open | :jam | :run_out }
+
 pub type Obstacle = head_open | jammed | out_of_paper | wrong_stock
 
 pub type Progress = blocked | partway | finished
@@ -70,6 +72,21 @@ pub fn Mechanism.feed(edit self, needed: Extent, rows: Size) -> Progress {
   :finished
 }
 
+// Like `feed`, but stops short of the label's last row.
+pub fn Mechanism.feed_partway(edit self, needed: Extent?, rows: Size) {
+  claim @is_open == old @is_open and @is_jammed == old @is_jammed and @roll == old @roll
+  claim @rows_done
+    == if needed is some(extent) and (old self).can_print(extent) {
+      min(old @rows_done + rows, extent.height - 1)
+    } else {
+      old @rows_done
+    }
+
+  if needed is some(extent) and @obstacle(extent) is none {
+    @rows_done = min(@rows_done + rows, extent.height - 1)
+  }
+}
+
 // Gives up on the label under the head, if it has been started. Returns how many rows it has.
 pub fn Mechanism.spoil(edit self) -> Size {
   claim result == old @rows_done and @rows_done == 0
@@ -89,7 +106,7 @@ pub fn Mechanism.handle(edit self, action: Action) -> Size {
     fail Rejection(:head, "paper can't jam while the head is open")
   }
 
-  spoiled_rows = if action is :open | :jam | :run_out { @spoil() } else { 0 }
+  spoiled_rows = if action.is_fault() { @spoil() } else { 0 }
   match action {
     :open => {
       @is_open = true

@@ -1,13 +1,13 @@
 // Moves the paper at a finite speed. This is the only part of the printer that knows about time.
 import tasks
 import server/rules
-import ./state { Work, database }
+import ./state { Travel, Work, database }
 
 // In rows of dots a second.
 pub type Speed = Int where 1 <= it <= 1_000_000
 
-// Each step is saved, so this trades writes to the disk against how finely a fault can stop a
-// label.
+// Each step is saved, so this trades writes to the disk against how finely STATUS and a restart
+// follow the paper.
 const steps_per_second = 10
 
 // Timers fire a little late, and the next steps make up for that. They don't for a longer stall,
@@ -16,13 +16,46 @@ const max_lag = 10ms
 
 const retry_delay = 1s
 
+fn rows_per_step(speed: Speed) -> Size { speed.ceil_div(steps_per_second) }
+
+// ## What requests can see of the motor
+
+// `next_began` is set while the step is being saved.
+data Step { work: Work, began: MonotonicTime, next_began: MonotonicTime? = none }
+
+type Motion = still | moving(Step)
+
+pub type Drive { speed: Speed, motion: Motion = :still }
+
+pub shared port Motor = Drive { set_motion, travel }
+
+pub fn Drive.new(speed: Speed) -> Drive { Drive { speed } }
+
+fn Drive.set_motion(edit self, motion: Motion) { @motion = motion }
+
+pub fn Drive.travel(self, now: MonotonicTime) -> Travel? {
+  :moving(step) = @motion else return none
+  Travel {
+    work: step.work,
+    rows: @rows_in(now - step.began),
+    rows_of_next_step: step.next_began.map(began => @rows_in(now - began)) else 0,
+  }
+}
+
+// If the motor is late, the paper waits for it at the end of the step.
+fn Drive.rows_in(self, time: Duration) -> Size { min(time * @speed / 1s, rows_per_step(@speed)) }
+
+// ## Moving the paper
+
 // Runs until the server shuts down.
 pub fn run(speed: Speed) {
   while tasks.may_wait() {
     {
       wait_for_work()
       print_until_stopped(speed)
+      Motor.set_motion(:still)
     } catch e {
+      Motor.set_motion(:still)
       if tasks.is_canceled() { return }
       Log.line("the paper can't move, since its progress can't be saved: {e}")
       _ = tasks.sleep(retry_delay)
@@ -36,17 +69,20 @@ fn wait_for_work() {
 }
 
 // A step's time is spent before its rows are printed, and counts only for the work that it was
-// spent on. So if a fault or a cancellation comes meanwhile, this returns without printing those
-// rows.
+// spent on. So if a fault or a cancellation comes meanwhile, this returns, and leaves it to that
+// request to print the rows that the paper had reached.
 fn print_until_stopped(speed: Speed) {
   var next_work = database.state().work(), step_began = Clock.monotonic()
   while next_work is some(work) {
-    rows = min(work.rows_left, speed.ceil_div(steps_per_second))
+    step = Step { work, began: step_began }
+    Motor.set_motion(:moving(step))
+    rows = min(work.rows_left, rows_per_step(speed))
     step_ends = step_began + 1s * rows / speed
     if not keep_at(work, until: step_ends) { return }
 
     // Saving one step counts toward the time of the next, or it would slow the paper down.
     step_began = max(step_ends, Clock.monotonic() - max_lag)
+    Motor.set_motion(:moving(Step { ..step, next_began: step_began }))
     next_work = database.change(rules.no_caller(), (state, _) => {
       if state.work() != work { return none }  // `keep_at` can't see a change until it's saved.
       state.feed(rows)

@@ -81,7 +81,8 @@ fn history_is_fixed(before: State, after: State) -> Bool {
 
 fn prints_safely(before: State, after: State) -> Bool {
   has_printed = after.mechanism.rows_done > before.mechanism.rows_done
-    or new_good_label(before, after) is not none
+    or (new_label(before, after) is some(label)
+      and label.outcome != :spoiled(before.mechanism.rows_done))
   if not has_printed { return true }
 
   batch = first_in_queue(before) else return false
@@ -160,7 +161,8 @@ fn batches_stay_whole(before: State, after: State) -> Bool {
     })
 }
 
-// A label that has been started stays under the head, for the same batch, until it's recorded.
+// A label that has been started stays under the head, for the same batch, until it's recorded. If
+// it's spoiled, it has at least the rows that were saved, and never all of the stock's.
 fn record_is_true(before: State, after: State) -> Bool {
   rows = before.mechanism.rows_done
   batch = first_in_queue(before) else return true
@@ -168,7 +170,10 @@ fn record_is_true(before: State, after: State) -> Bool {
   if before.labels.has(key) { return true }
   label = after.labels.get(key)
     else return rows == 0 or (after.mechanism.rows_done >= rows and after.queue.first() == key.0)
-  label.position == batch.good + 1 and (label.outcome is :good or label.outcome == :spoiled(rows))
+  if label.position != batch.good + 1 { return false }
+
+  :spoiled(shown) = label.outcome else return true
+  before.mechanism.roll is some(roll) and max(rows, 1) <= shown < roll.stock.height
 }
 
 fn owed_batches_stay(before: State, after: State) -> Bool {
@@ -199,8 +204,12 @@ fn next_label_key(state: State) -> LabelKey? {
   (state.queue[0], batch.good + batch.spoiled + 1)
 }
 
-fn new_good_label(before: State, after: State) -> Label? {
+fn new_label(before: State, after: State) -> Label? {
   key = try next_label_key(before)
-  label = try after.labels.get(key)
-  if label.outcome is :good and not before.labels.has(key) { label } else { none }
+  if before.labels.has(key) { none } else { after.labels.get(key) }
+}
+
+fn new_good_label(before: State, after: State) -> Label? {
+  label = try new_label(before, after)
+  if label.outcome is :good { label } else { none }
 }

@@ -29,6 +29,7 @@ pub type State {
   pub readonly labels: store.Table<LabelKey, Label> = store.Table(),
   pub readonly queue: List<BatchId> = [],  // The batches that are owed labels, oldest first.
   last_batch: BatchId = 0,
+  stops: Int = 0,  // Goes up whenever the paper stops, so that no movement counts past a stop.
 }
 
 pub State is store.Tables
@@ -134,9 +135,13 @@ fn State.count_promised(self, name: Name) -> Int {
   promised
 }
 
-pub fn State.cancel(edit self, id: BatchId) {
+pub fn State.cancel(edit self, id: BatchId, travel: Travel? = none) {
   if @batch(id).owed() == 0 { fail Rejection(:ended, "batch {id} has ended") }
-  if @queue.first() == id { @record_spoiled(@mechanism.spoil()) }
+  if @queue.first() == id {
+    @stop_paper(travel)
+    @record_spoiled(@mechanism.spoil())
+  }
+
   @batches.put(id, Batch { ..@queued_batch(id), is_canceled: true })
   @queue.retain(other => other != id)
 }
@@ -158,10 +163,17 @@ fn State.forget_oldest_batch(edit self) {
 
 // ## Paper
 
-pub fn State.handle(edit self, action: Action) { @record_spoiled(@mechanism.handle(action)) }
+pub fn State.handle(edit self, action: Action, travel: Travel? = none) {
+  if action.is_fault() { @stop_paper(travel) }
+  @record_spoiled(@mechanism.handle(action))
+}
 
 // The label under the head, and how many more rows it needs.
-pub data Work { label: LabelKey, rows_left: Int }
+pub data Work { label: LabelKey, rows_left: Int, stops: Int }
+
+// How far the paper has moved in the motor's step, which began at `work`. It goes on into the next
+// step while that one is being saved.
+pub data Travel { work: Work, rows: Size, rows_of_next_step: Size }
 
 // Returns none if nothing can print.
 pub fn State.work(self) -> Work? {
@@ -170,6 +182,7 @@ pub fn State.work(self) -> Work? {
   Work {
     label: (@queue[0], batch.labels_out() + 1),
     rows_left: batch.stock.height - @mechanism.rows_done,
+    stops: @stops,
   }
 }
 
@@ -177,6 +190,19 @@ pub fn State.work(self) -> Work? {
 pub fn State.feed(edit self, rows: Size) {
   batch = @current_batch() else return
   if @mechanism.feed(batch.stock, rows) is :finished { @record_label(:good) }
+  if @queue.is_empty() { @stops += 1 }
+}
+
+fn State.stop_paper(edit self, travel: Travel?) {
+  @mechanism.feed_partway(@current_batch()?.stock, @unsaved_rows(travel))
+  @stops += 1
+}
+
+// How far the paper has moved since its last saved step.
+fn State.unsaved_rows(self, travel: Travel?) -> Size {
+  moved = travel else return 0
+  if moved.work.stops != @stops { return 0 }
+  if @work() == moved.work { moved.rows } else { moved.rows_of_next_step }
 }
 
 // A fault between two labels spoils neither.

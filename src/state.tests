@@ -82,6 +82,12 @@ test "nothing can print with the head open" {
     == "nothing prints through a fault"
 }
 
+test "a label can't gain rows with the head open, even if it's spoiled" {
+  expect broken_rule(is_open: false, make_edit: state => state.record_spoiled(1)) == "none"
+  expect broken_rule(is_open: true, make_edit: state => state.record_spoiled(1))
+    == "nothing prints through a fault"
+}
+
 test "a serial number can't be repeated, left off or skipped" {
   serial = each(some(Serial { counter: "n", number: 1 }), none)
   expect "a good label is counted" == broken_rule(make_edit: state => {
@@ -162,6 +168,7 @@ test "a half-printed label can't vanish, pass to another batch or be recorded wr
   expect broken_rule(rows: 4, make_edit: state => state.cancel(1)) == "none"
   expect broken_rule(rows: 4, make_edit: state => { _ = state.mechanism.spoil() }) == rule
   expect broken_rule(rows: 4, make_edit: state => state.record_spoiled(3)) == rule
+  expect broken_rule(rows: 4, make_edit: state => state.record_spoiled(stock.height)) == rule
   expect rule == broken_rule(rows: 4, make_edit: state => {
     _ = state.batches.update(1, batch => { batch.is_canceled = true })
     state.queue = [2]

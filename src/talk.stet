@@ -8,6 +8,7 @@ import server/rules
 import ./batches { LabelKey }
 import ./clients { Client }
 import ./commands
+import ./motor { Motor }
 import ./protocol { Command, Request }
 import ./queries
 import ./rejection { Rejection }
@@ -65,9 +66,10 @@ fn respond(edit client: Client, edit connection: listener.Connection, request: R
 }
 
 fn run_command(command: Command) -> Text {
+  travel = Motor.travel(Clock.monotonic())
   database.change(
     rules.no_caller(),
-    (state, _) => commands.run(edit state, command),
+    (state, _) => commands.run(edit state, command, travel),
   ) catch error.Error(failure) {
     Log.line("can't save a change: {failure}")
     if failure.had_no_effect() { fail Rejection(:down, "the change couldn't be saved") }
