@@ -272,7 +272,7 @@ test "printing stops while the disk is full, and goes on by itself" {
     set_disk_fault(:full)
     wait(10s)
     expect send("LABELS 1") == "OK 0"
-    expect send("STATUS") == "OK printing stock=80x200 left=9 queued=1 batch=1 needs=80x200 row=20"
+    expect send("STATUS") == "OK stalled stock=80x200 left=9 queued=1 batch=1 needs=80x200 row=20"
     expect send("OPEN") == "ERR down the change couldn't be saved"
     set_disk_fault(:ok)
     wait(10s)
@@ -552,6 +552,29 @@ test "time when the printer was off, or couldn't save, counts for no rows" {
 
     expect send("JAM") == "OK"
     expect 80 <= rows_printed(800) <= 80 + 800 * (time_on.ms() + 10) / 1000
+  })
+}
+
+// ## Stalls
+
+fn status_is(word: Str) -> Bool { send("STATUS").starts_with("OK {word} ") }
+
+test "STATUS says stalled while progress can't be saved, and a stall spoils nothing" {
+  with_default_server(() => {
+    prepare_labels(800)
+    expect send("PRINT t 2") == "OK 1"
+    wait(250ms)
+    set_disk_fault(:full)
+    wait(100ms)
+    for _ in 0..49 {
+      expect send("STATUS")
+        == "OK stalled stock=100x800 left=10 queued=1 batch=1 needs=100x800 row=240"
+    }
+
+    set_disk_fault(:ok)
+    expect scenarios.becomes_true(2s, () => status_is("printing"))
+    expect scenarios.becomes_true(2s, () => status_is("idle"))
+    expect send("BATCH 1") == "OK 1 done template=t quantity=2 good=2 spoiled=0"
   })
 }
 
