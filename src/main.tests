@@ -578,6 +578,40 @@ test "STATUS says stalled while progress can't be saved, and a stall spoils noth
   })
 }
 
+type Upset = fill_disk | free_disk | clear_jam | replace_batch | pause(TestDelay)
+
+test "whatever has happened, STATUS says printing just when the paper moves" (upsets: [Upset; 5]) {
+  set_time_limit(120s)
+  with_default_server(() => {
+    prepare_labels(2_400)
+    expect send("PRINT t 9") == "OK 1"
+    var is_full = false
+    for upset in upsets {
+      match upset {
+        :fill_disk | :free_disk => {
+          is_full = upset is :fill_disk
+          set_disk_fault(if is_full { :full } else { :ok }, optional: true)
+        }
+        :clear_jam => _ = send("JAM\nOPEN\nCLOSE")
+        :replace_batch => _ = send("CANCEL {number_in(send("STATUS"), "batch")}\nPRINT t 9")
+        :pause(delay) => wait(delay * 3ms)
+      }
+
+      // More than a step passes between the two.
+      earlier = send("STATUS")
+      wait(20ms)
+      status = send("STATUS")
+      has_moved = number_in(status, "row") != number_in(earlier, "row")
+      expect status.starts_with(
+        if has_moved and not is_full { "OK printing" } else { "OK stalled" }
+      )
+    }
+
+    set_disk_fault(:ok)
+    expect scenarios.becomes_true(2s, () => status_is("printing"))
+  })
+}
+
 // ## Fetching labels
 
 test "a label shows its own number, and the template as it was when the batch was accepted" {
