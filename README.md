@@ -59,7 +59,7 @@ A request is a line of words, quoted as in a shell. A reply is `OK …` or `ERR 
 | `DELETE template` | Removes a template |
 | `PRINT template quantity name=value…` | Queues a batch, and replies with its number. It's refused if any label wouldn't fit |
 | `CANCEL batch` | Stops a batch |
-| `STATUS` | `idle`, `printing`, `head_open`, `jammed`, `out_of_paper` or `wrong_stock`, and then the roll and the queue |
+| `STATUS` | `idle`, `printing`, `stalled`, `head_open`, `jammed`, `out_of_paper` or `wrong_stock`, and then the roll and the queue |
 | `BATCH batch` | `queued`, `done` or `canceled`, with its counts of good and spoiled labels |
 | `COUNTERS`, `TEMPLATES`, `BATCHES` | Lists them |
 | `LABELS batch` | Lists the labels that have come out, both good and spoiled |
@@ -70,7 +70,11 @@ A request is a line of words, quoted as in a shell. A reply is `OK …` or `ERR 
 
 `OPEN`, `JAM`, `RUNOUT` and a `CANCEL` of the printing batch stop the paper at the last whole row that it had reached, give or take 10 ms. If that's at least one row, the label is spoiled: it shows those rows, never all of its rows, and uses up a label of the roll. Once a fault is cleared, the printer goes on by itself, and the spoiled label's serial number goes on the next good one.
 
-src/rejection.stet explains each `reason`. The printer closes the connection after three: `unknown`, `too_long` and `busy`. After `ERR unsure` or no reply, look at `BATCHES` before you send a `PRINT` again.
+`STATUS` says `stalled` in place of `printing` if the latest try at saving the paper's progress failed, as on a full disk. It goes back by itself once progress is saved, and a stall spoils nothing.
+
+The printer keeps 1,000 batches and 100,000 labels. When a new batch or label would go past that, the oldest batch that has ended is forgotten with its labels, without notice, and even if nobody has fetched them. Its serial numbers stay used.
+
+src/rejection.stet explains each `reason`. The printer closes the connection after three: `unknown`, `too_long` and `busy`. After `ERR unsure` or no reply, look at `BATCHES` before you send a `PRINT` again, since one that's sent twice prints twice.
 
 Every whole request that reaches the printer runs once, in order, even if you've hung up. A last line with no line feed doesn't run, and nor does a template with no `END`. You can close without reading after a job of up to 32 KB that's written in one go on the same machine. TCP itself may drop the end of other jobs. **The safe way to send any job** is to read the replies as you write, and to close only once you have the last one.
 
@@ -119,5 +123,6 @@ Only tested:
 - How much of a roll is left, the count of spoiled labels, and which old batches are forgotten.
 - The speed, and how far the paper has moved when a fault or a cancellation comes, also while a step is being saved.
 - That a job runs after its sender hangs up. That relies on the system's keeping what arrived before a reset, as Linux does.
+- When `STATUS` says `stalled`.
 - That what's confirmed survives a crash.
 - That costly requests don't keep other clients from polling or working the head.

@@ -23,21 +23,27 @@ fn rows_per_step(speed: Speed) -> Size { speed.ceil_div(steps_per_second) }
 // `next_began` is set while the step is being saved.
 data Step { work: Work, began: MonotonicTime, next_began: MonotonicTime? = none }
 
-type Motion = still | moving(Step)
+// `stalled_at` is the latest step that couldn't be saved. The stall is over once the work moves on.
+pub type Drive { speed: Speed, step: Step? = none, stalled_at: Work? = none }
 
-pub type Drive { speed: Speed, motion: Motion = :still }
-
-pub shared port Motor = Drive { set_motion, travel }
+pub shared port Motor = Drive { set_step, stall, stalled_work, travel }
 
 pub fn Drive.new(speed: Speed) -> Drive { Drive { speed } }
 
-fn Drive.set_motion(edit self, motion: Motion) { @motion = motion }
+fn Drive.set_step(edit self, step: Step?) { @step = step }
+
+fn Drive.stall(edit self, work: Work) {
+  @step = none
+  @stalled_at = work
+}
+
+pub fn Drive.stalled_work(self) -> Work? { @stalled_at }
 
 pub fn Drive.travel(self, now: MonotonicTime) -> Travel? {
-  :moving(step) = @motion else return none
+  step = @step else return none
   Travel {
     work: step.work,
-    rows: @rows_in(now - step.began),
+    rows: if @stalled_at == step.work { 0 } else { @rows_in(now - step.began) },
     rows_of_next_step: step.next_began.map(began => @rows_in(now - began)) else 0,
   }
 }
@@ -53,11 +59,11 @@ pub fn run(speed: Speed) {
     {
       wait_for_work()
       print_until_stopped(speed)
-      Motor.set_motion(:still)
+      Motor.set_step(none)
     } catch e {
-      Motor.set_motion(:still)
+      Motor.set_step(none)
       if tasks.is_canceled() { return }
-      Log.line("the paper can't move, since its progress can't be saved: {e}")
+      Log.line("the paper can't move: {e}")
       _ = tasks.sleep(retry_delay)
     }
   }
@@ -75,23 +81,29 @@ fn print_until_stopped(speed: Speed) {
   var next_work = database.state().work(), step_began = Clock.monotonic()
   while next_work is some(work) {
     step = Step { work, began: step_began }
-    Motor.set_motion(:moving(step))
+    Motor.set_step(step)
     rows = min(work.rows_left, rows_per_step(speed))
     step_ends = step_began + 1s * rows / speed
     if not keep_at(work, until: step_ends) { return }
 
     // Saving one step counts toward the time of the next, or it would slow the paper down.
     step_began = max(step_ends, Clock.monotonic() - max_lag)
-    Motor.set_motion(:moving(Step { ..step, next_began: step_began }))
+    Motor.set_step(Step { ..step, next_began: step_began })
     next_work = database.change(rules.no_caller(), (state, _) => {
       if state.work() != work { return none }  // `keep_at` can't see a change until it's saved.
       state.feed(rows)
       state.work()
-    })
+    }) catch e {
+      if tasks.is_canceled() { return }
+      Log.line("the paper can't move, since its progress can't be saved: {e}")
+      Motor.stall(work)
+      _ = keep_at(work, until: Clock.monotonic() + retry_delay)
+      return
+    }
   }
 }
 
-// Waits until a step's end. Returns false as soon as the work changes or the server shuts down.
+// Waits until that time. Returns false as soon as the work changes or the server shuts down.
 fn keep_at(work: Work, until: MonotonicTime) -> Bool {
   while tasks.may_wait() and database.state().work() == work {
     time_left = until - Clock.monotonic()

@@ -2,13 +2,13 @@
 import ./batches { Batch, BatchId, Label }
 import ./counters { Counter }
 import ./protocol { Query }
-import ./state { State }
+import ./state { State, Work }
 import ./templates { Template }
 
-// Returns the reply.
-pub fn run(state: State, query: Query) -> Text {
+// Returns the reply. `stalled_work` is the latest whose progress couldn't be saved.
+pub fn run(state: State, query: Query, stalled_work: Work? = none) -> Text {
   match query {
-    :status => "OK {describe_status(state)}"
+    :status => "OK {describe_status(state, stalled_work)}"
     :counters => listing(state.counters.all().map(row => describe_counter(row.key(), row.value())))
     :templates => {
       // `value()` would copy all of each template's fields.
@@ -31,11 +31,14 @@ fn listing(lines: [Text]) -> Text {
   reply
 }
 
-fn describe_status(state: State) -> Text {
+fn describe_status(state: State, stalled_work: Work?) -> Text {
   mechanism = state.mechanism
   needed = state.current_batch()?.stock
-  activity =
-    mechanism.obstacle(needed)?.name else (if needed is none { "idle" } else { "printing" })
+  activity = match state.work() {
+    none => mechanism.obstacle(needed)?.name else "idle"
+    some(work) => if work == stalled_work { "stalled" } else { "printing" }
+  }
+
   stock = mechanism.roll?.stock.describe() else "none"
   status = "{activity} stock={stock} left={mechanism.labels_left()} queued={state.queue.size}"
   extent = needed else return status

@@ -59,7 +59,10 @@ fn read_body(edit client: Client, edit connection: listener.Connection) -> List<
 fn respond(edit client: Client, edit connection: listener.Connection, request: Request) {
   match request {
     :query(_) | :fetch(_) if client.is_gone() => {}  // All that these do is reply.
-    :query(query) => client.send(edit connection, "{queries.run(database.state(), query)}\n")
+    :query(query) => {
+      reply = queries.run(database.state(), query, Motor.stalled_work())
+      client.send(edit connection, "{reply}\n")
+    }
     :fetch(key) => send_label(edit client, edit connection, key)
     :command(command) => client.send(edit connection, "{run_command(command)}\n")
   }
