@@ -71,6 +71,18 @@ pub fn prove_faults(edit state: State, command: Command, travel: Travel?) {
   _ = commands.run(edit state, command, travel)
 }
 
+pub fn prove_work(state: State) -> Work? {
+  // The motor's work is the rest of the label under the head, whenever that can print.
+  claim if first_in_queue(state) is some(batch) and state.mechanism.can_print(batch.stock) {
+    result is some(work)
+      and work.label == next_label_key(state)
+      and work.rows_left == batch.stock.height - state.mechanism.rows_done
+      and work.stops == state.stops
+  }
+
+  state.work()
+}
+
 pub fn prove_stopping(edit state: State, command: Command, travel: Travel) {
   spec was = old state.mechanism
   spec is_stop = command is :handle(:open | :jam | :run_out)
@@ -132,6 +144,9 @@ pub fn prove_feeding(edit state: State, rows: Size) {
   claim state.mechanism.is_open == mechanism.is_open
     and state.mechanism.is_jammed == mechanism.is_jammed
     and (state.mechanism.roll is none or state.mechanism.roll?.stock == mechanism.roll?.stock)
+
+  // It never takes back a stop.
+  claim state.stops >= old state.stops
 
   // Feeding cancels no batch.
   claim every id: BatchId {
