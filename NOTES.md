@@ -1,22 +1,32 @@
 # Notes
 
+## Open questions
+- Does `{%}` count as a placeholder? It's taken to, so `A{%}` is stored, and then refused at every `PRINT`.
+- Should GS1's rules on which identifiers go together be enforced, such as that 02 needs 37? The ticket gives none, so any mix is accepted.
+
 ## Rules that must always hold
-1. Whatever goes wrong with the paper, each serial number is on exactly one good label. None is repeated, and none is skipped.
+1. Whatever goes wrong with the paper, each serial number is on exactly one good label, with its own check digit. None is repeated, and none is skipped.
 2. No row prints for any time when the head was open, the paper was jammed or out, or the loaded stock was the wrong size.
 3. If a field can't fit, I'm told so. It's never clipped, and no character is dropped or replaced.
 4. I get as many good labels as I asked for, unless I cancel the batch.
 5. A label shows the template and the values as they were when I asked for it, and never changes afterward.
 6. What the printer has confirmed is still there after a crash or a restart.
 7. Each whole request that reaches the printer runs once, in order, even if I've hung up. Part of a request never runs.
+8. Every barcode on a good label of a newly accepted batch scans as just what I asked for, with valid GS1 data, and no other field's ink in its area.
+9. Every label of an accepted batch fits, whatever its position and serial number, and whichever other batches are canceled.
 
 ## Other rules
 - Batches print in the order they were accepted. One that needs other stock holds up those behind it, until the stock is loaded or it's canceled.
 - The right stock has exactly the template's width and height.
 - A serial number is unique in its counter, and a spoiled label may show it. A counter can't be reset or removed, and templates can share one.
-- Fields may overlap, and then their ink adds up.
+- A barcode's area can't share a dot with the area of a text or another barcode, or with a box's line. Other fields may overlap, and then their ink adds up.
+- A template that was stored with such an overlap stays listed, and `PRINT` refuses it before looking at its values or its counter. Batches that were already accepted print as they were.
 - A serial number is taken when a good label comes out, so canceling a batch leaves no gap. A batch is refused if its counter couldn't cover both it and the batches that are waiting.
 - A template can use only one counter, in any number of fields, and that counter has to exist when the template is stored.
-- A field with no placeholders is checked when its template is stored, and the others at each `PRINT`. Only the first field that doesn't fit is reported.
+- A field with no placeholders is checked when its template is stored, and the others at each `PRINT`. Only the first field that doesn't fit is reported. `TEMPLATE` reports an overlap only if the fields pass their own checks.
+- A batch is refused whole if any of its labels is too wide or has bad data. If the field fits on the last label, the reply gives the first position where it doesn't.
+- The digits before a `{%}` may come from text, values, numbers and earlier check digits. In GS1-128 they never include the identifier.
+- GS1 identifiers come only from a template's own text. A parenthesis in a value is bad data.
 - `PRINT` has to give just the values that its template names. A value can be empty, but a barcode can't.
 - A word is never split across lines. Spaces at the start and the end of a line are dropped.
 - A box's line is drawn inside its area, and can be up to half of the shorter side, rounded up, which makes it solid.
