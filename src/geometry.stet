@@ -16,6 +16,19 @@ pub fn Rect.is_within(self, extent: Extent) -> Bool {
   @x + @width <= extent.width and @y + @height <= extent.height
 }
 
+// Whether it's inside the other, and at least this far from each of its edges.
+pub fn Rect.is_inside(self, other: Rect, margin: Length) -> Bool {
+  other.x + margin <= @x
+    and other.y + margin <= @y
+    and @x + @width + margin <= other.x + other.width
+    and @y + @height + margin <= other.y + other.height
+}
+
+pub fn Rect.overlaps(self, other: Rect) -> Bool {
+  max(@x, other.x) < min(@x + @width, other.x + other.width)
+    and max(@y, other.y) < min(@y + @height, other.y + other.height)
+}
+
 pub spec data Dot { x: Int, y: Int }
 
 pub spec fn Rect.has(self, dot: Dot) -> Bool {

@@ -29,6 +29,14 @@ pub fn prove_request(edit state: State, command: Command, travel: Travel?) -> Te
     state.templates.row(name) == template
   }
 
+  // Neither a new template nor a new batch has another field in a barcode's area.
+  claim if succeeds and command is :save_template(_, template) { layout.has_clear_bars(template) }
+  claim if succeeds and command is :print(_, _, _) {
+    state.queue.last() is some(id)
+      and state.designs.row(id) is some(design)
+      and layout.has_clear_bars(design.template)
+  }
+
   // An accepted CANCEL cancels the batch that it names, and no other request cancels one.
   claim if succeeds and command is :cancel(id) { state.is_canceled(id) }
   claim every id: BatchId {

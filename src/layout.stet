@@ -1,6 +1,6 @@
 // Lays out one label, and draws it. Every test of whether a field fits is made in `lay_out`, so
 // drawing never has to clip.
-part fitting, inking, proofs/layout
+part clearance, fitting, inking, proofs/layout
 
 import ./barcode
 import ./bitmap { Bitmap }

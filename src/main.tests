@@ -109,6 +109,8 @@ test "a bad template gets one reply, and leaves the old one in place" {
     expect send("TEMPLATE a 40 20\nTEXT 1 0 40 20 \{to}\nEND")
       == "ERR fit field 1: its area needs a label of 41x20, and this one is 40x20"
     expect send("TEMPLATE a 40 20\nTEXT 0 0 40 20 \{#n}\nEND") == "ERR missing there's no counter n"
+    expect send("TEMPLATE a 200 60\nBARS 10 10 180 30 \{to}\nTEXT 10 39 180 9 A\nEND")
+      == "ERR fit field 1: its barcode's area overlaps field 2"
     expect send_on("cut", "TEMPLATE a 9 9\nBOX 0 0 9 9") == ""
     scenarios.close("cut")
     expect send("TEMPLATES") == "OK 1\na size=40x20 fields=0"

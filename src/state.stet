@@ -60,6 +60,7 @@ pub fn State.template(self, name: Name) -> Template {
 // Replaces any template with that name.
 pub fn State.save_template(edit self, name: Name, template: Template) {
   layout.check_fixed_parts(template)
+  layout.check_clear_bars(template)
   if template.counter() is some(counter) { _ = @counter(counter) }
   if @templates.size() >= max_templates and not @templates.has(name) {
     fail Rejection(:full, "there are too many templates")
@@ -89,6 +90,7 @@ pub fn State.current_batch(self) -> Batch? { @queued_batch(try @queue.first()) }
 // A batch is accepted only if all of it can be printed, given the right paper.
 pub fn State.submit(edit self, name: Name, quantity: Quantity, values: Settings) -> BatchId {
   design = Design { template: @template(name), values }
+  layout.check_clear_bars(design.template)  // It may have been stored before that was a rule.
   counter = design.template.counter()
   serial = if counter is some(counter_name) { @check_serials(counter_name, quantity) } else { "" }
   design.check(serial, quantity)

@@ -26,6 +26,8 @@ fn Field.pieces(self) -> List<Piece> {
 // Whether it's the same on every label.
 pub fn Field.is_fixed(self) -> Bool { @pieces().all(piece => piece is :literal(_)) }
 
+pub fn Field.is_barcode(self) -> Bool { @ink is :bars(_, _) }
+
 // The names that a batch has to give values for.
 pub fn Template.value_names(self) -> Set<Name> {
   pieces = @fields.flat_map(field => field.pieces())

@@ -5,7 +5,7 @@ import tempfile
 import time
 from contextlib import contextmanager
 
-from printer import Client, start_printer
+from printer import Client, most_bars, start_printer
 
 # In seconds. A reply takes milliseconds, and serving the costliest crowd takes far longer.
 PATIENCE = 5
@@ -29,15 +29,15 @@ def new_printer():
 
 
 def fetch_bars(client):
-    return client.print_largest("BARS 0 0 2400 2400 {v}", "v=" + "A" * 146)
+    return client.print_largest(most_bars("{v}"), "v=" + "A" * 146)
 
 
 def fetch_boxes(client):
-    return client.print_largest("BOX 0 0 2400 2400 line=1200")
+    return client.print_largest(["BOX 0 0 2400 2400 line=1200"] * 100)
 
 
 def fetch_text(client):
-    return client.print_largest("TEXT 0 0 2400 2400 {v} scale=4", f"v='{'BBBBBBB ' * 500}'")
+    return client.print_largest(["TEXT 0 0 2400 2400 {v} scale=4"] * 100, f"v='{'BBBBBBB ' * 500}'")
 
 
 def print_text(client):

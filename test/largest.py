@@ -3,7 +3,7 @@
 import time
 from concurrent.futures import ThreadPoolExecutor
 
-from printer import Client, start_printer
+from printer import Client, most_bars, start_printer
 
 
 def check_largest_labels():
@@ -11,14 +11,15 @@ def check_largest_labels():
     client.load(2400, 2400)
 
     # An "A" has 18 dots, and this is the longest text.
-    text = client.print_largest("TEXT 0 0 2400 2400 {v}{v} scale=4 turn=90", f"v='{'AAAAAAA ' * 256}'")
+    fields = ["TEXT 0 0 2400 2400 {v}{v} scale=4 turn=90"] * 100
+    text = client.print_largest(fields, f"v='{'AAAAAAA ' * 256}'")
     assert "".join(client.listing(text)).count("#") == 2 * 7 * 256 * 18 * 4 * 4
 
     # Each character has 9 black modules, and this is the longest barcode.
-    bars = client.print_largest("BARS 0 0 2400 2400 {v}", "v=" + "A" * 146)
+    bars = client.print_largest(most_bars("{v}"), "v=" + "A" * 146)
     assert [row.count("#") for row in client.listing(bars)] == [148 * 9] * 2400
 
-    solid = client.print_largest("BOX 0 0 2400 2400 line=1200")
+    solid = client.print_largest(["BOX 0 0 2400 2400 line=1200"] * 100)
     with ThreadPoolExecutor(20) as pool:
         for rows in pool.map(lambda _: Client().listing(solid), range(20)):
             assert rows == ["#" * 2400] * 2400

@@ -17,6 +17,11 @@ def start_printer():
     return process
 
 
+def most_bars(settings):
+    """Returns as many barcodes as a template can have, which cover the largest label."""
+    return [f"BARS 0 {y} 2400 24 {settings}" for y in range(0, 2400, 24)]
+
+
 class Client:
     def __init__(self, timeout=120):
         self.stream = socket.create_connection(("127.0.0.1", PORT), timeout).makefile("rw")
@@ -42,9 +47,9 @@ class Client:
         while self.ask("STATUS")[0] == "printing":
             time.sleep(0.02)
 
-    def print_largest(self, field, values=""):
-        """Prints the largest label, with the most fields, and returns the request that fetches it."""
-        self.ask("TEMPLATE largest 2400 2400\n" + f"{field}\n" * 100 + "END")
+    def print_largest(self, fields, values=""):
+        """Prints the largest label, and returns the request that fetches it."""
+        self.ask("\n".join(["TEMPLATE largest 2400 2400", *fields, "END"]))
         [batch] = self.ask(f"PRINT largest 1 {values}")
         self.wait_until_idle()
         return f"LABEL {batch} 1"
