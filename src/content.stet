@@ -1,4 +1,5 @@
 // What a text or a barcode says, with placeholders for the parts that change from label to label.
+import ./check_digits
 import ./rejection { Rejection }
 import ./words { Name, parse_name }
 
@@ -10,6 +11,7 @@ pub type Piece =
   | value(Name)            // {name}
   | serial(counter: Name)  // {#counter}
   | position               // {#}
+  | check_digit            // {%}
 
 pub data Content { pieces: List<Piece> }
 
@@ -56,7 +58,7 @@ fn parse_piece(text: Str) -> (Piece, Int) {
 
   inside = text[1..close]
   piece: Piece = match inside.strip_prefix("#") {
-    none => :value(parse_name(inside))
+    none => if inside == "%" { :check_digit } else { :value(parse_name(inside)) }
     some("") => :position
     some(counter) => :serial(parse_name(counter))
   }
@@ -68,23 +70,35 @@ fn parse_piece(text: Str) -> (Piece, Int) {
 pub spec fn Content.says(self, filling: Filling) -> [u8] { said(@pieces, filling) }
 
 pub spec fn said(pieces: [Piece], filling: Filling) -> [u8] {
-  pieces.flat_map(piece => piece.says(filling))
+  last = pieces.last() else return []
+  before = said(pieces[..pieces.size - 1], filling)
+  before + last.says(before, filling)
 }
 
-pub spec fn Piece.says(self, filling: Filling) -> [u8] {
+pub spec fn Piece.says(self, before: [u8], filling: Filling) -> [u8] {
   match self {
     :literal(literal) => literal.bytes
     :value(name) => if filling.values.get(name) is some(value) { value.bytes } else { [] }
     :serial(_) => filling.serial.bytes
     :position => signed_decimal(filling.position)
+    :check_digit => [check_digits.digit_after(before)]
   }
 }
 
 pub spec fn Content.can_fill(self, filling: Filling) -> Bool {
-  @says(filling).size <= max_filled_size and every piece in @pieces {
-    if piece is :value(name) { filling.values.has(name) }
+  @says(filling).size <= max_filled_size
+    and every at, piece in @pieces { piece.can_follow(said(@pieces[..at], filling), filling) }
+}
+
+pub spec fn Piece.can_follow(self, before: [u8], filling: Filling) -> Bool {
+  match self {
+    :value(name) => filling.values.has(name)
+    :check_digit => ends_in_digit(before)
+    :literal(_) | :serial(_) | :position => true
   }
 }
+
+pub spec fn ends_in_digit(text: [u8]) -> Bool { text.last() is some(last) and last.is_digit() }
 
 // A value goes in as it is, so braces inside one aren't placeholders.
 pub fn Content.fill(self, filling: Filling) -> Text {
@@ -101,6 +115,13 @@ pub fn Content.fill(self, filling: Filling) -> Text {
         text.add(filling.values.get(name) else fail Rejection(:values, "{name} has no value"))
       :serial(_) => text.add(filling.serial)
       :position => text.add_int(filling.position)
+      :check_digit => {
+        if text.bytes.last() is not some('0'..='9') {
+          fail Rejection(:fit, `there's no digit before {%}`)
+        }
+
+        text.push(check_digits.compute(text))
+      }
     }
 
     if text.size > max_filled_size {

@@ -11,7 +11,12 @@ expect filled(`{from}`) fails Rejection { reason: :values, .. }
 expect filled(`{long}{long}`).size == 4096
 expect filled(`{long}{long}.`) fails Rejection { reason: :fit, .. }
 
-expect parse(each(`{to`, `to}`, `{}`, `{a b}`, `{##}`, `{é}`)) fails Rejection {
+expect filled(`No. 77-12345{%}`) == "No. 77-123457"
+expect filled(`9 1{#pallet}{#}{%}.`) == "9 1007121."
+expect filled(`1{%}{%} {{%}}`) == `178 {%}`
+expect filled(each(`{%}`, `1{to}{%}`, `1 {%}`, `1é{%}`)) fails Rejection { reason: :fit, .. }
+
+expect parse(each(`{%%}`, `{#%}`, `{to`, `to}`, `{}`, `{a b}`, `{##}`, `{é}`)) fails Rejection {
   reason: :syntax,
   ..,
 }

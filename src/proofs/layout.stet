@@ -29,9 +29,9 @@ proof fn pieces_need_no_more(pieces: [Piece], filling: Filling, sample: Filling,
     has_no_more_digits(filling.position, sample.position)
     ends_need_no_more(
       content.said(first, filling),
-      last.says(filling),
+      last.says(content.said(first, filling), filling),
       content.said(first, sample),
-      last.says(sample),
+      last.says(content.said(first, sample), sample),
       columns,
     )
   }
