@@ -86,12 +86,5 @@ pub fn Design.check(self, serial: Str, quantity: Quantity) {
     if not names.has(name) { fail Rejection(:values, "the template has no value {name}") }
   }
 
-  // No label needs more room than the last, whose position has the most digits.
-  _ = @lay_out(serial, quantity)
-  spec last = Filling { values: @values, serial, position: quantity }
-  prove every filling: Filling {
-    if filling.is_no_longer_than(last) { layout.label_fits(@template, filling) }
-  } by {
-    layout.shorter_numbers_fit(@template, filling, last)
-  }
+  layout.check_batch(@template, Filling { values: @values, serial, position: quantity })
 }

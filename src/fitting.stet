@@ -7,16 +7,6 @@ pub spec fn label_fits(template: Template, filling: Filling) -> Bool {
   every field in template.fields { field_fits(field, template.extent, filling) }
 }
 
-// This is what lets a batch be accepted on the strength of one sample label.
-pub proof fn shorter_numbers_fit(template: Template, filling: Filling, sample: Filling) {
-  require label_fits(template, sample), filling.is_no_longer_than(sample)
-  claim label_fits(template, filling)
-
-  prove every field in template.fields { field_fits(field, template.extent, filling) } by {
-    field_still_fits(field, template.extent, filling, sample)
-  }
-}
-
 spec fn field_fits(field: Field, extent: Extent, filling: Filling) -> Bool {
   room = field.frame.room()
   field.frame.area.is_within(extent) and match field.ink {
@@ -24,6 +14,8 @@ spec fn field_fits(field: Field, extent: Extent, filling: Filling) -> Bool {
       content.can_fill(filling) and text_fits(content.says(filling), style, room)
     :bars(content, style) =>
       content.can_fill(filling) and bars_fit(content.says(filling), style, room)
+    :code128(content, style) =>
+      content.can_fill(filling) and code128_fits(content.says(filling), style, room)
     :box(line) => Shape.box(line).fits(room)
   }
 }
@@ -47,4 +39,10 @@ spec fn bars_fit(text: [u8], style: Style, room: Extent) -> Bool {
   text.size > 0
     and (16 * text.size + 51) * style.scale <= room.width
     and every byte in text { barcode.can_encode(byte) }
+}
+
+spec fn code128_fits(text: [u8], style: Style, room: Extent) -> Bool {
+  text.size > 0
+    and code128.width_for(text) * style.scale <= room.width
+    and every byte in text { code128.can_encode(byte) }
 }

@@ -4,6 +4,7 @@ part clearance, fitting, inking, proofs/layout
 
 import ./barcode
 import ./bitmap { Bitmap }
+import ./code128
 import ./content { Filling, Piece }
 import ./font { column_pitch, glyph_height, glyph_width, line_pitch }
 import ./geometry { Dot, Extent, Frame, Length, Rect }
@@ -37,6 +38,9 @@ spec fn Shape.shows(self, ink: Ink, filling: Filling) -> Bool {
     :bars(content, style) => self is :bars(modules, used)
       and used == style
       and modules == barcode.bars_for(content.says(filling))
+    :code128(content, style) => self is :bars(modules, used)
+      and used == style
+      and code128.scans_as(modules, content.says(filling))
     :box(line) => self == :box(line)
   }
 }
@@ -89,6 +93,40 @@ pub fn check_fixed_parts(template: Template) {
   }
 }
 
+// Fails with the first field that doesn't fit on all of a batch's labels, given the last of them.
+pub fn check_batch(template: Template, last: Filling) {
+  claim if last.is_no_longer_than(last) {
+    succeeds == every filling: Filling {
+      if filling.is_no_longer_than(last) { label_fits(template, filling) }
+    }
+  }
+
+  for index, field in template.fields {
+    check_positions(field, template.extent, last) catch rejection {
+      fail templates.in_field(index, rejection)
+    }
+  }
+}
+
+// What matters is how many digits a number has, and not which. Text and Code 39 need the most room
+// on the last label, but Code 128 packs digits in pairs, so that 100 is wider than 1000.
+fn check_positions(field: Field, extent: Extent, last: Filling) {
+  _ = fit(field, extent, last)
+  if not field.is_code128() {
+    proof shorter_numbers_fit(field, extent, last)
+    return
+  }
+
+  var sample = Filling { ..last, position: 1 }
+  while sample.position <= last.position {
+    _ = fit(field, extent, sample) catch rejection {
+      fail Rejection(rejection.reason, "at position {sample.position}, {rejection.detail}")
+    }
+
+    sample.position *= 10
+  }
+}
+
 fn fit(field: Field, extent: Extent, filling: Filling) -> Placed {
   claim succeeds == field_fits(field, extent, filling)
   claim if succeeds {
@@ -103,6 +141,7 @@ fn fit(field: Field, extent: Extent, filling: Filling) -> Placed {
   shape = match field.ink {
     :text(content, style) => fit_text(content.fill(filling), style, room)
     :bars(content, style) => fit_bars(content.fill(filling), style, room)
+    :code128(content, style) => fit_code128(content.fill(filling), style, room)
     :box(line) => fit_box(line, room)
   }
 
@@ -161,7 +200,25 @@ fn fit_bars(text: Str, style: Style, room: Extent) -> Shape {
     fail Rejection(:fit, "Code 39 has no {describe(text, stray)}")
   }
 
-  modules = barcode.encode(text)
+  fit_modules(barcode.encode(text), style, room)
+}
+
+fn fit_code128(text: Str, style: Style, room: Extent) -> Shape {
+  claim succeeds == code128_fits(text, style, room)
+  claim if succeeds { result.fits(room) }
+  claim if succeeds {
+    result is :bars(kept, used) and used == style and code128.scans_as(kept, text)
+  }
+
+  if text.is_empty() { fail Rejection(:fit, "its bars have nothing to encode") }
+  if text.bytes.find_where(byte => not code128.can_encode(byte)) is some(stray) {
+    fail Rejection(:fit, "Code 128 has no {describe(text, stray)}")
+  }
+
+  fit_modules(code128.encode(text), style, room)
+}
+
+fn fit_modules(take modules: List<Bool>, style: Style, room: Extent) -> Shape {
   needed = modules.size * style.scale
   if needed > room.width {
     fail Rejection(:fit, "its bars need {needed} dots, and there's room for {room.width}")

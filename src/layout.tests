@@ -167,8 +167,8 @@ fn glyph_row(character: u8, y: Size) -> List<u8> {
   List.filled_by(5, x => if font.is_inked(character, x, y) { u8('#') } else { u8('.') })
 }
 
-fn plain_bars(text: Str, style: Style, room: Extent) -> Picture? {
-  modules = barcode.encode(text).map(is_black => if is_black { u8('#') } else { u8('.') })
+fn plain_bars(bars: [Bool], style: Style, room: Extent) -> Picture? {
+  modules = bars.map(is_black => if is_black { u8('#') } else { u8('.') })
   row = stretched(modules, style.scale)
   if row.size > room.width { return none }
   List.filled(room.height, aligned(row, room.width, style.align))
@@ -257,7 +257,16 @@ test "bars are each in their place, and are reported only if they don't fit" (
   text = "A-{number}"
   style = Style { scale, align }
   room = Extent { width: (16 * text.size + 51) * scale + slack, height }
-  expect_drawn("BARS", settings_for(text, style, turn), room, turn, plain_bars(text, style, room))
+  picture = plain_bars(barcode.encode(text), style, room)
+  expect_drawn("BARS", settings_for(text, style, turn), room, turn, picture)
+}
+
+test "Code 128 is scaled, aligned and turned in the same way" {
+  style = Style { scale: each(1, 3), align: each(Align.all) }
+  turn = each(Turn.all)
+  room = Extent { width: 110 * style.scale + each(-1, 0, 5), height: 20 }
+  picture = plain_bars(code128.encode("Box-7"), style, room)
+  expect_drawn("BARS", "{settings_for("Box-7", style, turn)} code=128", room, turn, picture)
 }
 
 test "a box is equally thick all around its hole" (line: Count, width: Count, height: Count) {
@@ -304,6 +313,14 @@ test "a field in a barcode's area is reported with it, whichever comes first" {
   expect overlap([other, bars]) == "fit field 2: its barcode's area overlaps field 1"
   expect overlap([bars, "BOX 0 0 1 1", bars]) == "fit field 1: its barcode's area overlaps field 3"
   expect overlap([other, other]) == "none"
+}
+
+test "a barcode in any code has to be clear" {
+  bars = "BARS 100 39 90 10 B code=128"
+  expect overlap(["BARS 10 10 180 30 A", bars])
+    == "fit field 1: its barcode's area overlaps field 2"
+  expect overlap(["TEXT 10 10 180 30 A", bars])
+    == "fit field 2: its barcode's area overlaps field 1"
 }
 
 test "a box is refused just where it would draw in a barcode's area" {

@@ -4,6 +4,7 @@ import tasks
 import server/scenarios {
   checkpoint, power_loss, send_sigterm, set_disk_fault, start, wait, write_bytes,
 }
+import ./scanner
 
 with scenarios
 
@@ -648,6 +649,52 @@ test "a spoiled label is blank from the row where it was stopped" {
     rows = List.filled(50, "#".repeat(80)) + List.filled(150, ".".repeat(80))
     expect send("LABEL 1 1")
       == "OK 200 size=80x200 spoiled position=1 serial=none rows=50\n{rows.join("\n")}"
+  })
+}
+
+// ## Shipping barcodes
+
+// Stores the template t, whose one field is a barcode that's as large as the label.
+fn save_bars(width: Int, settings: Str) -> Text {
+  send("TEMPLATE t {width} 20\nBARS 0 0 {width} 20 {settings}\nEND")
+}
+
+// Prints batch 1's first label, which is one of `save_bars`, and returns its symbols.
+fn first_symbols(width: Int) -> List<Int> {
+  expect send("OPEN\nLOAD {width} 20 1\nCLOSE") == "OK\nOK\nOK"
+  wait(1s)
+  reply = send("LABEL 1 1")
+  rows = reply.lines()
+  expect rows[1..] == List.filled(20, rows[1])
+  scanner.symbols(rows[1])
+}
+
+test "Code 128 holds a value of printable ASCII, and may fill its area exactly" {
+  with_server(() => {
+    expect save_bars(109, "Box-7 code=128")
+      == "ERR fit field 1: its bars need 110 dots, and there's room for 109"
+    expect save_bars(209, `{t} code=128`) == "OK"
+    expect send("PRINT t 1 t=") == "ERR fit field 1: its bars have nothing to encode"
+    expect send("PRINT t 1 t=Müller") == "ERR fit field 1: Code 128 has no U+00FC"
+    expect send(`PRINT t 1 t=$'\x1d1'`) == "ERR fit field 1: Code 128 has no U+001D"
+    expect send(`PRINT t 1 t=$'\x7f'`) == "ERR fit field 1: Code 128 has no U+007F"
+    expect send("PRINT t 1 t=1Z999AA10123456784") == "OK 1"
+    expect first_symbols(209) == [104, 17, 58, 25, 25, 25, 33, 33, 17, 99, 1, 23, 45, 67, 84, 2]
+  })
+}
+
+test "a batch is refused if a label before its last is too wide" {
+  with_server(() => {
+    too_wide = "its bars need 88 dots, and there's room for 77"
+    expect save_bars(77, `{#} code=128`) == "OK"
+    expect send("PRINT t 100") == "ERR fit field 1: {too_wide}"
+    expect send("PRINT t 1000") == "ERR fit field 1: at position 100, {too_wide}"
+    expect send("PRINT t 99") == "OK 1"
+
+    expect save_bars(88, `{#} code=128`) == "OK"
+    expect send("PRINT t 10000")
+      == "ERR fit field 1: its bars need 99 dots, and there's room for 88"
+    expect send("PRINT t 9999") == "OK 2"
   })
 }
 

@@ -9,7 +9,11 @@ pub type Align = left | center | right
 // The scale is how many dots wide each of the font's dots is, or a barcode's narrow bar.
 pub data Style { scale: Length, align: Align }
 
-pub type Ink = text(Content, Style) | bars(Content, Style) | box(line: Length)
+pub type Ink =
+  | text(Content, Style)
+  | bars(Content, Style)  // Code 39
+  | code128(Content, Style)
+  | box(line: Length)
 
 pub data Field { frame: Frame, ink: Ink }
 
@@ -18,7 +22,7 @@ pub data Template { extent: Extent, fields: List<Field> }
 
 fn Field.pieces(self) -> List<Piece> {
   match @ink {
-    :text(content, _) | :bars(content, _) => content.pieces
+    :text(content, _) | :bars(content, _) | :code128(content, _) => content.pieces
     :box(_) => []
   }
 }
@@ -26,7 +30,9 @@ fn Field.pieces(self) -> List<Piece> {
 // Whether it's the same on every label.
 pub fn Field.is_fixed(self) -> Bool { @pieces().all(piece => piece is :literal(_)) }
 
-pub fn Field.is_barcode(self) -> Bool { @ink is :bars(_, _) }
+pub fn Field.is_barcode(self) -> Bool { @ink is :bars(_, _) or @is_code128() }
+
+pub fn Field.is_code128(self) -> Bool { @ink is :code128(_, _) }
 
 // The names that a batch has to give values for.
 pub fn Template.value_names(self) -> Set<Name> {
@@ -44,7 +50,8 @@ fn Template.counters(self) -> Set<Name> {
 pub spec fn Template.shows_serial_of(self, counter: Name) -> Bool {
   any field in @fields {
     match field.ink {
-      :text(content, _) | :bars(content, _) => content.pieces.has(:serial(counter))
+      :text(content, _) | :bars(content, _) | :code128(content, _) =>
+        content.pieces.has(:serial(counter))
       :box(_) => false
     }
   }
@@ -100,7 +107,9 @@ fn parse_field(line: [u8]) -> Field {
   match kind[..] {
     "TEXT" | "BARS" => {
       text = parts.get(5) else fail Rejection(:syntax, "its text is missing")
-      settings = parse_options(parts[6..], ["scale", "align", "turn"])
+      var known: List<Str> = ["scale", "align", "turn"]
+      if kind == "BARS" { known.push("code") }
+      settings = parse_options(parts[6..], known)
       style = Style {
         scale: parse_length(settings.get("scale") else "1"),
         align: Align.from_name(settings.get("align") else "left")
@@ -108,9 +117,10 @@ fn parse_field(line: [u8]) -> Field {
       }
 
       says = content.parse(text)
+      code = settings.get("code") else "39"
       Field {
         frame: Frame { area, turn: parse_turn(settings.get("turn") else "0") },
-        ink: if kind == "TEXT" { :text(says, style) } else { :bars(says, style) },
+        ink: if kind == "TEXT" { :text(says, style) } else { parse_bars(code, says, style) },
       }
     }
     "BOX" => {
@@ -118,6 +128,14 @@ fn parse_field(line: [u8]) -> Field {
       Field { frame: Frame { area, turn: :upright }, ink: :box(line_width) }
     }
     else => fail Rejection(:syntax, "expected TEXT, BARS or BOX")
+  }
+}
+
+fn parse_bars(code: Str, take says: Content, style: Style) -> Ink {
+  match code {
+    "39" => :bars(says, style)
+    "128" => :code128(says, style)
+    else => fail Rejection(:syntax, "code is 39 or 128")
   }
 }
 

@@ -22,6 +22,7 @@ test "a field's options have defaults" {
       ink: :bars(hello, Style { scale: 3, align: :right }),
     },
   ]
+  expect parsed("BARS 1 2 30 40 A code=39") == parsed("BARS 1 2 30 40 A")
   expect parsed("BOX 1 2 30 40\nBOX 1 2 30 40 line=4").fields.map(field => field.ink)
     == [:box(1), :box(4)]
 }
@@ -46,5 +47,7 @@ test "a mistake is reported with its field" {
   expect complaint("TEXT 0 0 9 9 a turn=45") == "field 1: turn is 0, 90, 180 or 270"
   expect complaint("TEXT 0 0 9 9 a align=top") == "field 1: align is left, center or right"
   expect complaint("TEXT 0 0 9 9 a scale=1 scale=2") == "field 1: scale is given twice"
+  expect complaint("BARS 0 0 9 9 a code=93") == "field 1: code is 39 or 128"
+  expect complaint("TEXT 0 0 9 9 a code=128") == "field 1: it has no option code"
   expect complaint(`TEXT 0 0 9 9 {#a}{#b}`) == "a template can use only one counter"
 }

@@ -8,14 +8,24 @@ spec fn needs_no_more_room(text: [u8], other: [u8], columns: Int) -> Bool {
     and every byte in text { byte.is_digit() or other.has(byte) }
 }
 
+proof fn shorter_numbers_fit(field: Field, extent: Extent, last: Filling) {
+  require field_fits(field, extent, last), not field.is_code128()
+  claim every filling: Filling {
+    if filling.is_no_longer_than(last) { field_fits(field, extent, filling) }
+  } by {
+    field_still_fits(field, extent, filling, last)
+  }
+}
+
 proof fn field_still_fits(field: Field, extent: Extent, filling: Filling, sample: Filling) {
   require filling.is_no_longer_than(sample), field_fits(field, extent, sample)
+  require not field.is_code128()
   claim field_fits(field, extent, filling)
 
   match field.ink {
     :text(content, style) | :bars(content, style) =>
       pieces_need_no_more(content.pieces, filling, sample, columns_in(field.frame.room(), style))
-    :box(_) => {}
+    :code128(_, _) | :box(_) => {}
   }
 }
 
