@@ -16,6 +16,8 @@ spec fn field_fits(field: Field, extent: Extent, filling: Filling) -> Bool {
       content.can_fill(filling) and bars_fit(content.says(filling), style, room)
     :code128(content, style) =>
       content.can_fill(filling) and code128_fits(content.says(filling), style, room)
+    :gs1(elements, style) => gs1.is_valid(elements, filling)
+      and code128.width_for(gs1.message_for(elements, filling)) * style.scale <= room.width
     :box(line) => Shape.box(line).fits(room)
   }
 }

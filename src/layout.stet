@@ -8,6 +8,7 @@ import ./code128
 import ./content { Filling, Piece }
 import ./font { column_pitch, glyph_height, glyph_width, line_pitch }
 import ./geometry { Dot, Extent, Frame, Length, Rect }
+import ./gs1
 import ./rejection { Rejection }
 import ./templates { Field, Ink, Style, Template }
 import ./wrapping { visible }
@@ -41,6 +42,10 @@ spec fn Shape.shows(self, ink: Ink, filling: Filling) -> Bool {
     :code128(content, style) => self is :bars(modules, used)
       and used == style
       and code128.scans_as(modules, content.says(filling))
+    :gs1(elements, style) => self is :bars(modules, used)
+      and used == style
+      and gs1.is_valid(elements, filling)
+      and code128.scans_as(modules, gs1.message_for(elements, filling))
     :box(line) => self == :box(line)
   }
 }
@@ -142,6 +147,7 @@ fn fit(field: Field, extent: Extent, filling: Filling) -> Placed {
     :text(content, style) => fit_text(content.fill(filling), style, room)
     :bars(content, style) => fit_bars(content.fill(filling), style, room)
     :code128(content, style) => fit_code128(content.fill(filling), style, room)
+    :gs1(elements, style) => fit_modules(code128.encode(gs1.fill(elements, filling)), style, room)
     :box(line) => fit_box(line, room)
   }
 

@@ -316,7 +316,7 @@ test "a field in a barcode's area is reported with it, whichever comes first" {
 }
 
 test "a barcode in any code has to be clear" {
-  bars = "BARS 100 39 90 10 B code=128"
+  bars = each("BARS 100 39 90 10 B code=128", "BARS 100 39 90 10 (37)12 code=gs1")
   expect overlap(["BARS 10 10 180 30 A", bars])
     == "fit field 1: its barcode's area overlaps field 2"
   expect overlap(["TEXT 10 10 180 30 A", bars])
@@ -331,6 +331,32 @@ test "a box is refused just where it would draw in a barcode's area" {
     for x in 0..15 {
       is_inked = rows[y..y + height].any(row => row[x..x + width].has('#'))
       expect (overlap([box, "BARS {x} {y} {width} {height} A"]) != "none") == is_inked
+    }
+  }
+}
+
+// ## Whole batches
+
+test "a batch is accepted just when each of its labels fits, whatever its serial number" {
+  settings = each(
+    `{#} code=128`,
+    `A{#s}{#}{%} code=128`,
+    `(21){#}(37){#s} code=gs1`,
+    `(37)12{#s}{#} code=gs1`,
+    `(01)095011015{#s}{#}{%} code=gs1`,
+    `(01)09501101{#s}{#}{%} code=gs1`,
+  )
+  for width in 66..=165 by 11 {
+    bars = template(width, 1, "BARS 0 0 {width} 1 {settings}")
+    var all_fit = true
+    for position in 1..=1001 {
+      serial = (position * 37 % 1000).zero_pad(3)
+      _ = lay_out(bars, Filling { serial, position }) catch _ { all_fit = false }
+      if position % 10 is not 0 | 1 | 9 { continue }
+
+      var is_accepted = true
+      check_batch(bars, Filling { serial: "000", position }) catch _ { is_accepted = false }
+      expect is_accepted == all_fit
     }
   }
 }

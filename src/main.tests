@@ -4,6 +4,7 @@ import tasks
 import server/scenarios {
   checkpoint, power_loss, send_sigterm, set_disk_fault, start, wait, write_bytes,
 }
+import ./font
 import ./scanner
 
 with scenarios
@@ -695,6 +696,108 @@ test "a batch is refused if a label before its last is too wide" {
     expect send("PRINT t 10000")
       == "ERR fit field 1: its bars need 99 dots, and there's room for 88"
     expect send("PRINT t 9999") == "OK 2"
+  })
+}
+
+test "GS1 data is checked when it's stored if it's fixed, and otherwise at PRINT" {
+  with_server(() => {
+    expect save_bars(700, "(01)09501101530004 code=gs1")
+      == "ERR fit field 1: under (01), the right check digit is 3"
+    expect save_bars(700, `"(01){gtin}(10){lot}(17){use}" code=gs1`) == "OK"
+    for (values, identifier) in [
+      ("gtin=09501101530004 lot=AB-123 use=280229", "01"),
+      ("gtin=9501101530003 lot=AB-123 use=280229", "01"),
+      ("gtin=09501101530003 lot=AB-123 use=270229", "17"),
+      ("gtin=09501101530003 lot=AB-123 use=271301", "17"),
+      ("gtin=09501101530003 lot= use=280229", "10"),
+      (`gtin=09501101530003 lot="AB 123" use=280229`, "10"),
+      (`gtin=09501101530003 lot="A(21)7" use=280229`, "10"),
+    ] {
+      expect send("PRINT t 1 {values}").starts_with("ERR fit field 1: under ({identifier}), ")
+    }
+
+    expect send("PRINT t 1 gtin=09501101530003 lot=AB-123 use=280229") == "OK 1"
+    expect send("PRINT t 1 gtin=09501101530003 lot=AB-123 use=270200") == "OK 2"
+    expect first_symbols(700) == [
+      105, 102, 1, 9, 50, 11, 1, 53, 0, 3, 10, 100, 33, 34, 13, 17, 99, 23, 102, 17, 28, 2, 29, 92,
+    ]
+  })
+}
+
+test "a batch with bad data on any label queues nothing, and uses no serial number" {
+  with_server(() => {
+    expect send("COUNTER s 01") == "OK"
+    expect save_bars(700, `(01)095011015{#s}{#}{%} code=gs1`) == "OK"
+    expect send("PRINT t 10")
+      == "ERR fit field 1: at position 1, under (01), the data has to be 14 digits"
+    expect send("TEMPLATE n 99 9\nTEXT 0 0 99 9 'No. 77-\{n}\{%}'\nEND") == "OK"
+    expect send("PRINT n 1 n=12A") == `ERR fit field 1: there's no digit before {%}`
+    expect send("BATCHES\nCOUNTERS") == "OK 0\nOK 1\ns next=01 left=99"
+  })
+}
+
+// Stores the template carton, and loads its stock with the head left open. One takes two seconds.
+fn add_carton() {
+  expect send("""
+    COUNTER s 000000008
+    TEMPLATE carton 812 400
+    BARS 54 20 704 250 "(00)00614141\{#s}\{%}" code=gs1 scale=4
+    TEXT 54 280 704 40 "(00)00614141\{#s}\{%}" scale=4 align=center
+    END
+    OPEN
+    LOAD 812 400 9
+    """)
+    == "OK\nOK\nOK\nOK"
+}
+
+// Expects a good carton whose text and bars both have this SSCC, and returns its symbols.
+fn expect_carton(request: Str, sscc: Str) -> List<Int> {
+  reply = send(request)
+  expect reply.starts_with("OK 400 size=812x400 good")
+  rows = reply.lines()[1..]
+  for column, character in "(00){sscc}".bytes {
+    for y in 0..9 {
+      for x in 0..5 {
+        expect (rows[280 + 4 * y][144 + 24 * column + 4 * x] == '#')
+          == font.is_inked(character, x, y)
+      }
+    }
+  }
+
+  modules = rows[20].bytes[54..758].chunks(4).map(dots => dots[0])
+  expect scanner.read_row(modules) == "<FNC1>00{sscc}"
+  scanner.symbols(modules)
+}
+
+test "each carton has its own SSCC and check digit, across a jam" {
+  with_server(() => {
+    add_carton()
+    expect send("CLOSE\nPRINT carton 3") == "OK\nOK 1"
+    wait(2900ms)
+    expect send("JAM\nOPEN\nCLOSE") == "OK\nOK\nOK"
+    wait(10s)
+    expect send("LABELS 1") == """
+      OK 4
+      1 good position=1 serial=000000008
+      2 spoiled position=2 serial=000000009 rows=201
+      3 good position=2 serial=000000009
+      4 good position=3 serial=000000010
+      """
+    expect expect_carton("LABEL 1 1", "006141410000000081")
+      == [105, 102, 0, 0, 61, 41, 41, 0, 0, 0, 0, 81, 42]
+    _ = expect_carton("LABEL 1 3", "006141410000000098")
+    _ = expect_carton("LABEL 1 4", "006141410000000104")
+  })
+}
+
+test "a carton that takes a canceled batch's serial number gets that number's check digit" {
+  with_server(() => {
+    add_carton()
+    expect send("PRINT carton 3\nPRINT carton 1\nCLOSE") == "OK 1\nOK 2\nOK"
+    wait(3s)
+    expect send("CANCEL 1") == "OK"
+    wait(10s)
+    _ = expect_carton("LABEL 2 1", "006141410000000098")
   })
 }
 

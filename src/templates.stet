@@ -1,6 +1,7 @@
 // A template, and the lines that a client writes one in.
 import ./content { Content, Piece }
 import ./geometry { Extent, Frame, Length, Offset, Rect, Turn }
+import ./gs1
 import ./rejection { Rejection }
 import ./words { Name, Settings, parse_length }
 
@@ -13,6 +14,7 @@ pub type Ink =
   | text(Content, Style)
   | bars(Content, Style)  // Code 39
   | code128(Content, Style)
+  | gs1(List<gs1.Element>, Style)
   | box(line: Length)
 
 pub data Field { frame: Frame, ink: Ink }
@@ -23,6 +25,7 @@ pub data Template { extent: Extent, fields: List<Field> }
 fn Field.pieces(self) -> List<Piece> {
   match @ink {
     :text(content, _) | :bars(content, _) | :code128(content, _) => content.pieces
+    :gs1(elements, _) => elements.flat_map(element => element.data.pieces)
     :box(_) => []
   }
 }
@@ -32,7 +35,7 @@ pub fn Field.is_fixed(self) -> Bool { @pieces().all(piece => piece is :literal(_
 
 pub fn Field.is_barcode(self) -> Bool { @ink is :bars(_, _) or @is_code128() }
 
-pub fn Field.is_code128(self) -> Bool { @ink is :code128(_, _) }
+pub fn Field.is_code128(self) -> Bool { @ink is :code128(_, _) | :gs1(_, _) }
 
 // The names that a batch has to give values for.
 pub fn Template.value_names(self) -> Set<Name> {
@@ -52,6 +55,7 @@ pub spec fn Template.shows_serial_of(self, counter: Name) -> Bool {
     match field.ink {
       :text(content, _) | :bars(content, _) | :code128(content, _) =>
         content.pieces.has(:serial(counter))
+      :gs1(elements, _) => any element in elements { element.data.pieces.has(:serial(counter)) }
       :box(_) => false
     }
   }
@@ -116,12 +120,13 @@ fn parse_field(line: [u8]) -> Field {
           else fail Rejection(:syntax, "align is left, center or right"),
       }
 
-      says = content.parse(text)
-      code = settings.get("code") else "39"
-      Field {
-        frame: Frame { area, turn: parse_turn(settings.get("turn") else "0") },
-        ink: if kind == "TEXT" { :text(says, style) } else { parse_bars(code, says, style) },
+      ink: Ink = if kind == "TEXT" {
+        :text(content.parse(text), style)
+      } else {
+        parse_bars(settings.get("code") else "39", text, style)
       }
+
+      Field { frame: Frame { area, turn: parse_turn(settings.get("turn") else "0") }, ink }
     }
     "BOX" => {
       line_width = parse_length(parse_options(parts[5..], ["line"]).get("line") else "1")
@@ -131,11 +136,12 @@ fn parse_field(line: [u8]) -> Field {
   }
 }
 
-fn parse_bars(code: Str, take says: Content, style: Style) -> Ink {
+fn parse_bars(code: Str, text: Str, style: Style) -> Ink {
   match code {
-    "39" => :bars(says, style)
-    "128" => :code128(says, style)
-    else => fail Rejection(:syntax, "code is 39 or 128")
+    "39" => :bars(content.parse(text), style)
+    "128" => :code128(content.parse(text), style)
+    "gs1" => :gs1(gs1.parse(text), style)
+    else => fail Rejection(:syntax, "code is 39, 128 or gs1")
   }
 }
 

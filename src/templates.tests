@@ -32,6 +32,9 @@ test "a template knows its values and its counter" {
   expect template.value_names().keys() == ["a", "b"]
   expect template.counter() == "n"
   expect parsed(`TEXT 0 0 9 9 {#}`).counter() is none
+
+  carton = parsed(`BARS 0 0 9 9 (10){a}(21){b}{#n} code=gs1`)
+  expect carton.value_names().keys() == ["a", "b"] and carton.counter() == "n"
 }
 
 test "a mistake is reported with its field" {
@@ -47,7 +50,7 @@ test "a mistake is reported with its field" {
   expect complaint("TEXT 0 0 9 9 a turn=45") == "field 1: turn is 0, 90, 180 or 270"
   expect complaint("TEXT 0 0 9 9 a align=top") == "field 1: align is left, center or right"
   expect complaint("TEXT 0 0 9 9 a scale=1 scale=2") == "field 1: scale is given twice"
-  expect complaint("BARS 0 0 9 9 a code=93") == "field 1: code is 39 or 128"
+  expect complaint("BARS 0 0 9 9 a code=93") == "field 1: code is 39, 128 or gs1"
   expect complaint("TEXT 0 0 9 9 a code=128") == "field 1: it has no option code"
   expect complaint(`TEXT 0 0 9 9 {#a}{#b}`) == "a template can use only one counter"
 }

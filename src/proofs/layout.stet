@@ -25,7 +25,7 @@ proof fn field_still_fits(field: Field, extent: Extent, filling: Filling, sample
   match field.ink {
     :text(content, style) | :bars(content, style) =>
       pieces_need_no_more(content.pieces, filling, sample, columns_in(field.frame.room(), style))
-    :code128(_, _) | :box(_) => {}
+    :code128(_, _) | :gs1(_, _) | :box(_) => {}
   }
 }
 
