@@ -45,6 +45,13 @@ def print_text(client):
     return f"PRINT wordy 1 v='{'a ' * 1024}'"
 
 
+def print_code128(client):
+    fields = most_bars("{v}{#}" + "{%}" * 40 + " code=128")
+    client.ask("\n".join(["TEMPLATE dense 2400 2400", *fields, "END"]))
+    client.load(9, 1)
+    return f"PRINT dense 10000 v={'7' * 379}"
+
+
 def list_labels(client):
     client.load(9, 1)
     client.ask("TEMPLATE dot 9 1\nEND")
@@ -79,7 +86,9 @@ def check_newcomers(costly):
         Client(timeout=PATIENCE).ask(request)
 
 
-for prepare in [fetch_bars, fetch_boxes, fetch_text, print_text, list_labels, list_templates]:
+for prepare in [
+    fetch_bars, fetch_boxes, fetch_text, print_text, print_code128, list_labels, list_templates,
+]:
     print("a new client is answered during", prepare.__name__, flush=True)
     with new_printer() as client:
         check_newcomers(prepare(client))

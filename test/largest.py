@@ -19,6 +19,15 @@ def check_largest_labels():
     bars = client.print_largest(most_bars("{v}"), "v=" + "A" * 146)
     assert [row.count("#") for row in client.listing(bars)] == [148 * 9] * 2400
 
+    # This is the longest Code 128. Each of its 215 symbols has three bars, and the stop has four.
+    bars = client.print_largest(most_bars("{v}{%} code=128"), "v=" + "7" * 425)
+    assert [row.count("#.") for row in client.listing(bars)] == [215 * 3 + 4] * 2400
+
+    # These 48 characters take 51 symbols.
+    fields = most_bars("(400){a}(10){b} code=gs1 scale=4")
+    bars = client.print_largest(fields, f"a={'A' * 22} b={'B' * 20}")
+    assert [row.count("#.") for row in client.listing(bars)] == [51 * 3 + 4] * 2400
+
     solid = client.print_largest(["BOX 0 0 2400 2400 line=1200"] * 100)
     with ThreadPoolExecutor(20) as pool:
         for rows in pool.map(lambda _: Client().listing(solid), range(20)):
