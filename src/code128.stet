@@ -1,5 +1,5 @@
 // Code 128, in sets B and C. A message is printable ASCII and FNC1s.
-part scanning
+part scanning, proofs/code128
 
 // How a message holds FNC1. It's ASCII's group separator, which is what scanners send for one.
 pub const fnc1: u8 = 0x1d
@@ -52,16 +52,34 @@ pub fn encode(message: [u8]) -> List<Bool> {
   claim scans_as(result, message)
   claim result.size == width_for(message)
 
+  // No barcode that holds the message has fewer symbols.
+  claim every other: List<Symbol> {
+    if holds(other, message) { result.size <= 11 * other.size + 33 }
+  } by {
+    none_is_narrower(other, message)
+  }
+
   symbols = choose_symbols(message)
+  proof counts_modules(symbols)
   quiet_zone[..] + symbols.flat_map(symbol => patterns[symbol]) + stop + quiet_zone[..]
 }
 
 // Returns the symbols from the start to the check.
 fn choose_symbols(message: [u8]) -> List<Symbol> {
+  proved require is_message(message)
+  claim holds(result, message)
+  claim 11 * result.size + 33 == width_for(message)
+
   costs = costs_of_endings(message)
   var set = costs[0].cheaper_set() else CodeSet.b
   var symbols: List<Symbol> = [set.start], at = 0
   while at < message.size {
+    invariant 0 <= at <= message.size and symbols.size >= 1
+    invariant scan(symbols) == Reading { is_valid: true, set, message: message[..at] }
+    invariant symbols.size + fewest(message[at..], set)
+      == 1 + min(fewest(message, :b), fewest(message, :c))
+    invariant if at == 0 { symbols.size == 1 } else if message[0] == fnc1 { symbols.get(1) == 102 }
+
     if costs[at].cheaper_set() is some(cheaper) and cheaper != set {
       set = cheaper
       symbols.push(set.switch_to)
@@ -77,6 +95,12 @@ fn choose_symbols(message: [u8]) -> List<Symbol> {
 
 // Returns the symbol, and how many bytes it holds.
 fn first_symbol(message: [u8], set: CodeSet) -> (Symbol, Int) {
+  proved require message.size > 0 and is_message(message)
+  proved require set is :b or size_in_c(message) > 0
+  claim result.1 == if set is :b { 1 } else { size_in_c(message) }
+  claim characters_of(result.0, set) == message[..result.1]
+  claim if message[0] == fnc1 { result.0 == 102 }
+
   if message[0] == fnc1 { return (fnc1_symbol, 1) }
   match set {
     :b => (Int(message[0]) - ' ', 1)
@@ -85,13 +109,24 @@ fn first_symbol(message: [u8], set: CodeSet) -> (Symbol, Int) {
 }
 
 fn check_symbol(symbols: [Symbol]) -> Symbol {
+  claim result == weighed(symbols) % 103
+
   var sum = 0
-  for at, symbol in symbols { sum += max(at, 1) * symbol }
+  for at, symbol in symbols {
+    invariant sum == weighed(symbols[..at])
+
+    sum += max(at, 1) * symbol
+  }
+
   sum % 103
 }
 
 // The fewest symbols that hold the rest of a message, for a barcode that has got there in each set.
 data Cost { in_b: Int, in_c: Int }
+
+spec fn Cost.is_of(self, rest: [u8]) -> Bool {
+  @in_b == fewest(rest, :b) and @in_c == fewest(rest, :c)
+}
 
 fn Cost.cheaper_set(self) -> CodeSet? {
   if @in_b < @in_c { :b } else if @in_c < @in_b { :c } else { none }
@@ -99,8 +134,13 @@ fn Cost.cheaper_set(self) -> CodeSet? {
 
 // Returns the cost from each byte on, and from the end.
 fn costs_of_endings(message: [u8]) -> List<Cost> {
+  claim result.size == message.size + 1
+  claim every at, cost in result { cost.is_of(message[at..]) }
+
   var costs = List.filled(message.size + 1, Cost { in_b: 0, in_c: 0 })
   for at in reverse 0..message.size {
+    invariant every done in at..=message.size { costs[done].is_of(message[done..]) }
+
     by_b = 1 + costs[at + 1].in_b
     by_c = if message[at] == fnc1 {
       1 + costs[at + 1].in_c

@@ -32,6 +32,13 @@ pub spec fn is_digits(text: [u8]) -> Bool {
   every byte in text { byte.is_digit() }
 }
 
+// They differ only in which digits they have.
+pub spec fn is_alike(text: [u8], other: [u8]) -> Bool {
+  text.size == other.size and every at, byte in text {
+    byte == other[at] or (byte.is_digit() and other[at].is_digit())
+  }
+}
+
 // A brace that isn't part of a placeholder is written twice.
 pub fn parse(text: Str) -> Content {
   var pieces = List<Piece>(), rest = text

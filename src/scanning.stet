@@ -1,6 +1,8 @@
 // Says what a Code 128 barcode scans as, and how wide it is. `encode` is proved to agree.
 part of code128
 
+import ./content
+
 // The modules are some symbols' patterns, and those symbols hold just the message.
 pub spec fn scans_as(modules: [Bool], message: [u8]) -> Bool {
   opaque
@@ -37,16 +39,19 @@ spec fn scan(symbols: [Symbol]) -> Reading {
 }
 
 spec fn Reading.then(self, symbol: Symbol) -> Reading {
-  if symbol == 102 { return Reading { ..self, message: @message + [fnc1] } }
-  match @set {
-    :b if symbol < 95 => Reading { ..self, message: @message + [u8(symbol + 32)] }
-    :b if symbol == 99 => Reading { ..self, set: :c }
-    :c if symbol < 100 => Reading {
-      ..self,
-      message: @message + [u8(48 + symbol / 10), u8(48 + symbol % 10)],
-    }
-    :c if symbol == 100 => Reading { ..self, set: :b }
-    else => Reading { ..self, is_valid: false }
+  if @set is :b and symbol == 99 { return Reading { ..self, set: :c } }
+  if @set is :c and symbol == 100 { return Reading { ..self, set: :b } }
+
+  characters = characters_of(symbol, @set)
+  Reading { is_valid: @is_valid and characters.size > 0, set: @set, message: @message + characters }
+}
+
+spec fn characters_of(symbol: Symbol, set: CodeSet) -> [u8] {
+  if symbol == 102 { return [fnc1] }
+  match set {
+    :b if symbol < 95 => [u8(symbol + 32)]
+    :c if symbol < 100 => [u8(48 + symbol / 10), u8(48 + symbol % 10)]
+    else => []
   }
 }
 
@@ -75,4 +80,11 @@ spec fn size_in_c(message: [u8]) -> Int {
 
 pub spec fn is_message(message: [u8]) -> Bool {
   every byte in message { byte == fnc1 or can_encode(byte) }
+}
+
+pub proof fn digits_are_equally_wide(message: [u8], other: [u8]) {
+  require content.is_alike(message, other)
+  claim width_for(message) == width_for(other)
+
+  digits_cost_the_same(message, other)
 }
