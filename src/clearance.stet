@@ -39,6 +39,50 @@ pub fn check_clear_bars(template: Template) {
 fn intrudes(field: Field, area: Rect) -> Bool {
   claim result == not is_clear_of(area, field)
 
+  // If any dot of the areas' common part is taken up, then its first or its last is.
+  spec other = field.frame.area
+  spec first = Dot { x: max(area.x, other.x), y: max(area.y, other.y) }
+  spec last = Dot {
+    x: min(area.x + area.width, other.x + other.width) - 1,
+    y: min(area.y + area.height, other.y + other.height) - 1,
+  }
+
+  prove if area.has(first) and takes_up(field, first) { not is_clear_of(area, field) }
+  prove if area.has(last) and takes_up(field, last) { not is_clear_of(area, field) }
+
   if field.ink is :box(line) and area.is_inside(field.frame.area, margin: line) { return false }
   area.overlaps(field.frame.area)
+}
+
+// On any label of such a template, a dot in a barcode's area is black just if it's in one of the
+// bars.
+pub proof fn only_bars_ink_their_area(
+  label: Layout,
+  template: Template,
+  filling: Filling,
+  index: Size,
+  dot: Dot,
+) {
+  require has_clear_bars(template), label.shows(template, filling)
+  require template.fields.get(index) is some(field)
+    and field.is_barcode()
+    and field.frame.area.has(dot)
+
+  spec bars = label.fields[index]
+  claim label.inks(dot) == bars.shape.inks(bars.frame.room(), bars.frame.source(dot))
+
+  prove every at, other in label.fields {
+    if at != index {
+      not other.shape.inks(other.frame.room(), other.frame.source(dot))
+    }
+  } by {
+    prove is_clear_of(template.fields[index].frame.area, template.fields[at])
+    prove not takes_up(template.fields[at], dot)
+    ink_stays_in_room(other.shape, other.frame.room(), other.frame.source(dot))
+  }
+}
+
+proof fn ink_stays_in_room(shape: Shape, room: Extent, dot: Dot) {
+  require shape.fits(room)
+  claim if shape.inks(room, dot) { 0 <= dot.x < room.width and 0 <= dot.y < room.height }
 }

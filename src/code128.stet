@@ -111,14 +111,14 @@ fn first_symbol(message: [u8], set: CodeSet) -> (Symbol, Int) {
 fn check_symbol(symbols: [Symbol]) -> Symbol {
   claim result == weighed(symbols) % 103
 
-  var sum = 0
+  var check: Symbol = 0
   for at, symbol in symbols {
-    invariant sum == weighed(symbols[..at])
+    invariant check == weighed(symbols[..at]) % 103
 
-    sum += max(at, 1) * symbol
+    check = (check + max(at, 1) * symbol) % 103
   }
 
-  sum % 103
+  check
 }
 
 // The fewest symbols that hold the rest of a message, for a barcode that has got there in each set.

@@ -1,4 +1,6 @@
 // What a text or a barcode says, with placeholders for the parts that change from label to label.
+part proofs/content
+
 import ./check_digits
 import ./rejection { Rejection }
 import ./words { Name, parse_name }
@@ -26,6 +28,13 @@ pub spec fn Filling.is_no_longer_than(self, other: Filling) -> Bool {
     and is_digits(other.serial)
     and @serial.size == other.serial.size
     and 1 <= @position <= other.position
+}
+
+// They differ only in which digits their numbers have.
+pub spec fn Filling.is_alike(self, other: Filling) -> Bool {
+  identical(@values, other.values)
+    and is_alike(@serial, other.serial)
+    and is_alike(signed_decimal(@position), signed_decimal(other.position))
 }
 
 pub spec fn is_digits(text: [u8]) -> Bool {
@@ -132,6 +141,7 @@ pub fn Content.fill(self, filling: Filling) -> Text {
     }
 
     if text.size > max_filled_size {
+      proof only_grows(@pieces, at + 1, filling)
       fail Rejection(:fit, "its text is over {max_filled_size} bytes")
     }
   }

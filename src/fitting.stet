@@ -7,6 +7,15 @@ pub spec fn label_fits(template: Template, filling: Filling) -> Bool {
   every field in template.fields { field_fits(field, template.extent, filling) }
 }
 
+// It fits on each label of the batch that ends with `last`, as far as this position.
+spec fn fits_up_to(field: Field, extent: Extent, last: Filling, position: Int) -> Bool {
+  every filling: Filling {
+    if filling.is_no_longer_than(last) and filling.position <= position {
+      field_fits(field, extent, filling)
+    }
+  }
+}
+
 spec fn field_fits(field: Field, extent: Extent, filling: Filling) -> Bool {
   room = field.frame.room()
   field.frame.area.is_within(extent) and match field.ink {

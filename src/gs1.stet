@@ -1,4 +1,6 @@
 // GS1-128's elements, each of which is an application identifier and its data.
+part proofs/gs1
+
 import ./check_digits
 import ./code128 { fnc1 }
 import ./content { Content, Filling }

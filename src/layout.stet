@@ -116,6 +116,10 @@ pub fn check_batch(template: Template, last: Filling) {
 // What matters is how many digits a number has, and not which. Text and Code 39 need the most room
 // on the last label, but Code 128 packs digits in pairs, so that 100 is wider than 1000.
 fn check_positions(field: Field, extent: Extent, last: Filling) {
+  claim if last.is_no_longer_than(last) {
+    succeeds == fits_up_to(field, extent, last, last.position)
+  }
+
   _ = fit(field, extent, last)
   if not field.is_code128() {
     proof shorter_numbers_fit(field, extent, last)
@@ -124,10 +128,15 @@ fn check_positions(field: Field, extent: Extent, last: Filling) {
 
   var sample = Filling { ..last, position: 1 }
   while sample.position <= last.position {
+    invariant identical(sample.values, last.values) and sample.serial == last.serial
+    invariant is_power_of_ten(sample.position)
+      and fits_up_to(field, extent, last, sample.position - 1)
+
     _ = fit(field, extent, sample) catch rejection {
       fail Rejection(rejection.reason, "at position {sample.position}, {rejection.detail}")
     }
 
+    proof same_lengths_fit(field, extent, last, sample)
     sample.position *= 10
   }
 }

@@ -25,6 +25,8 @@ spec fn holds(symbols: [Symbol], message: [u8]) -> Bool {
 }
 
 spec fn weighed(symbols: [Symbol]) -> Int {
+  claim result >= 0
+
   last = symbols.last() else return 0
   weighed(symbols[..symbols.size - 1]) + max(symbols.size - 1, 1) * last
 }

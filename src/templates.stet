@@ -23,6 +23,8 @@ pub data Field { frame: Frame, ink: Ink }
 pub data Template { extent: Extent, fields: List<Field> }
 
 fn Field.pieces(self) -> List<Piece> {
+  claim every name: Name { result.has(:serial(name)) == @shows_serial_of(name) }
+
   match @ink {
     :text(content, _) | :bars(content, _) | :code128(content, _) => content.pieces
     :gs1(elements, _) => elements.flat_map(element => element.data.pieces)
@@ -33,8 +35,13 @@ fn Field.pieces(self) -> List<Piece> {
 // Whether it's the same on every label.
 pub fn Field.is_fixed(self) -> Bool { @pieces().all(piece => piece is :literal(_)) }
 
-pub fn Field.is_barcode(self) -> Bool { @ink is :bars(_, _) or @is_code128() }
+pub fn Field.is_barcode(self) -> Bool {
+  claim result == (@ink is not :text(_, _) | :box(_))
 
+  @ink is :bars(_, _) or @is_code128()
+}
+
+// GS1-128 is Code 128 too.
 pub fn Field.is_code128(self) -> Bool { @ink is :code128(_, _) | :gs1(_, _) }
 
 // The names that a batch has to give values for.
@@ -51,13 +58,16 @@ fn Template.counters(self) -> Set<Name> {
 }
 
 pub spec fn Template.shows_serial_of(self, counter: Name) -> Bool {
-  any field in @fields {
-    match field.ink {
-      :text(content, _) | :bars(content, _) | :code128(content, _) =>
-        content.pieces.has(:serial(counter))
-      :gs1(elements, _) => any element in elements { element.data.pieces.has(:serial(counter)) }
-      :box(_) => false
-    }
+  any field in @fields { field.shows_serial_of(counter) }
+}
+
+spec fn Field.shows_serial_of(self, counter: Name) -> Bool {
+  opaque
+  match @ink {
+    :text(content, _) | :bars(content, _) | :code128(content, _) =>
+      content.pieces.has(:serial(counter))
+    :gs1(elements, _) => any element in elements { element.data.pieces.has(:serial(counter)) }
+    :box(_) => false
   }
 }
 
