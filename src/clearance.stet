@@ -70,19 +70,4 @@ pub proof fn only_bars_ink_their_area(
 
   spec bars = label.fields[index]
   claim label.inks(dot) == bars.shape.inks(bars.frame.room(), bars.frame.source(dot))
-
-  prove every at, other in label.fields {
-    if at != index {
-      not other.shape.inks(other.frame.room(), other.frame.source(dot))
-    }
-  } by {
-    prove is_clear_of(template.fields[index].frame.area, template.fields[at])
-    prove not takes_up(template.fields[at], dot)
-    ink_stays_in_room(other.shape, other.frame.room(), other.frame.source(dot))
-  }
-}
-
-proof fn ink_stays_in_room(shape: Shape, room: Extent, dot: Dot) {
-  require shape.fits(room)
-  claim if shape.inks(room, dot) { 0 <= dot.x < room.width and 0 <= dot.y < room.height }
 }

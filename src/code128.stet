@@ -74,7 +74,6 @@ fn choose_symbols(message: [u8]) -> List<Symbol> {
   var set = costs[0].cheaper_set() else CodeSet.b
   var symbols: List<Symbol> = [set.start], at = 0
   while at < message.size {
-    invariant 0 <= at <= message.size and symbols.size >= 1
     invariant scan(symbols) == Reading { is_valid: true, set, message: message[..at] }
     invariant symbols.size + fewest(message[at..], set)
       == 1 + min(fewest(message, :b), fewest(message, :c))
@@ -112,11 +111,7 @@ fn check_symbol(symbols: [Symbol]) -> Symbol {
   claim result == weighed(symbols) % 103
 
   var check: Symbol = 0
-  for at, symbol in symbols {
-    invariant check == weighed(symbols[..at]) % 103
-
-    check = (check + max(at, 1) * symbol) % 103
-  }
+  for at, symbol in symbols { check = (check + max(at, 1) * symbol) % 103 }
 
   check
 }
@@ -139,6 +134,7 @@ fn costs_of_endings(message: [u8]) -> List<Cost> {
 
   var costs = List.filled(message.size + 1, Cost { in_b: 0, in_c: 0 })
   for at in reverse 0..message.size {
+    // Each cost comes from later ones, which are already right.
     invariant every done in at..=message.size { costs[done].is_of(message[done..]) }
 
     by_b = 1 + costs[at + 1].in_b

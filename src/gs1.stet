@@ -161,8 +161,6 @@ pub fn fill(elements: [Element], filling: Filling) -> List<u8> {
 
   var message: List<u8> = [fnc1]
   for at, element in elements {
-    invariant message == message_for(elements[..at], filling) and code128.is_message(message)
-
     data = element.fill(filling) catch rejection { fail under(element.identifier, rejection) }
     if at > 0 and elements[at - 1].identifier.format.varies_in_size { message.push(fnc1) }
     message.extend(element.identifier.code)

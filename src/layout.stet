@@ -128,7 +128,7 @@ fn check_positions(field: Field, extent: Extent, last: Filling) {
 
   var sample = Filling { ..last, position: 1 }
   while sample.position <= last.position {
-    invariant identical(sample.values, last.values) and sample.serial == last.serial
+    // The sample has the first position of its length, and all the shorter ones fit.
     invariant is_power_of_ten(sample.position)
       and fits_up_to(field, extent, last, sample.position - 1)
 

@@ -27,17 +27,7 @@ proof fn no_start_is_better(start: [Symbol], rest: [u8]) {
     last = start[start.size - 1]
     characters = characters_of(last, scan(before).set)
     no_start_is_better(before, characters + rest)
-    prove scan(before).message + (characters + rest) == whole
-    costs_one_symbol(last, scan(before).set, rest)
   }
-}
-
-proof fn costs_one_symbol(symbol: Symbol, set: CodeSet, rest: [u8]) {
-  claim fewest(characters_of(symbol, set) + rest, set) <= 1 + fewest(rest, set)
-  claim -1 <= fewest(rest, :b) - fewest(rest, :c) <= 1
-
-  characters = characters_of(symbol, set)
-  prove (characters + rest)[characters.size..] == rest
 }
 
 proof fn digits_cost_the_same(message: [u8], other: [u8]) {

@@ -124,6 +124,8 @@ proof fn code128_still_fits(field: Field, extent: Extent, filling: Filling, samp
 
   if field.ink is :gs1(elements, _) {
     gs1.stays_valid(elements, filling, sample)
+
+    // The two messages differ only in their digits.
     code128.digits_are_equally_wide(
       gs1.message_for(elements, filling),
       gs1.message_for(elements, sample),
