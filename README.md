@@ -57,7 +57,7 @@ A request is a line of words, quoted as in a shell. A reply is `OK …` or `ERR 
 | `COUNTER name first` | Adds a counter. Its numbers have as many digits as `first`, and it never wraps around |
 | `TEMPLATE name width height` | Stores or replaces a template. A line for each field follows, and then `END` |
 | `DELETE template` | Removes a template |
-| `PRINT template quantity name=value…` | Queues a batch, and replies with its number. It's refused if any label wouldn't fit |
+| `PRINT template quantity name=value…` | Queues a batch, and replies with its number. It's refused if any label wouldn't fit, or would have bad data |
 | `CANCEL batch` | Stops a batch |
 | `STATUS` | `idle`, `printing`, `stalled`, `head_open`, `jammed`, `out_of_paper` or `wrong_stock`, and then the roll and the queue |
 | `BATCH batch` | `queued`, `done` or `canceled`, with its counts of good and spoiled labels |
@@ -80,14 +80,60 @@ Every whole request that reaches the printer runs once, in order, even if you've
 
 ## Fields
     TEXT x y width height text [scale=1] [align=left] [turn=0]
-    BARS x y width height text [scale=1] [align=left] [turn=0]
+    BARS x y width height text [code=39] [scale=1] [align=left] [turn=0]
     BOX x y width height [line=1]
 
 The four numbers are the field's area, from the label's top left corner. `turn` is 0, 90, 180 or 270 degrees clockwise, and turns the content inside that area. `align` is `left`, `center` or `right`.
 
 - **Text** is printable ASCII. A character is 5 by 9 dots with a gap of 1, all times `scale`. Lines wrap at spaces, and break at a line feed, which is written as in `$'one\ntwo'`.
-- **Bars** are Code 39, for digits, capitals, spaces and `-.$/+%`. With the blank ends that a scanner needs, n characters take 16n + 51 dots, times `scale`.
-- **Placeholders** work in both. `{name}` is a value from `PRINT`, `{#name}` is a counter's serial number, and `{#}` is the label's position in its batch, from 1. Write `{{` or `}}` for a brace.
+- **Bars** are in one of three codes. These widths include the blank ends that a scanner needs, and are times `scale`.
+  - `code=39` is Code 39, for digits, capitals, spaces and `-.$/+%`. n characters take 16n + 51 dots.
+  - `code=128` is Code 128, for printable ASCII, in the fewest symbols of sets B and C. n symbols from start to check take 11n + 33 dots. A symbol holds a character or a pair of digits, or changes the set, so 100 is wider than 1000.
+  - `code=gs1` is GS1-128, which is Code 128 with the data described below.
+- **Placeholders** work in both. `{name}` is a value from `PRINT`, `{#name}` is a counter's serial number, and `{#}` is the label's position in its batch, from 1. `{%}` is the GS1 check digit of the unbroken run of digits just before it, once that's filled in, and is `ERR fit` if there's no digit there. Write `{{` or `}}` for a brace.
+
+A barcode's area can't share a dot with the area of a text or another barcode, or with a box's line. That's `ERR fit`, naming both fields. Touching is fine, and so is a box around it. If an earlier version stored such a template, `PRINT` refuses it until you replace it, but its accepted batches still print.
+
+## Cartons with SSCCs
+An SSCC has 18 digits: an extension digit, your company prefix, a serial number and a check digit. Give the counter as many digits as that leaves, and let `{%}` work out each label's check digit.
+
+    > COUNTER s 000000008
+    OK
+    > TEMPLATE carton 812 400
+    > BARS 54 20 704 250 "(00)00614141{#s}{%}" code=gs1 scale=4
+    > TEXT 54 280 704 40 "(00)00614141{#s}{%}" scale=4 align=center
+    > END
+    OK
+    > OPEN
+    OK
+    > LOAD 812 400 100
+    OK
+    > CLOSE
+    OK
+    > PRINT carton 3
+    OK 1
+
+The labels read `(00)006141410000000081`, `(00)006141410000000098` and `(00)006141410000000104`, and so do their bars.
+
+A `code=gs1` field's text is one or more `(identifier)data`, as in `(01){gtin}(10){lot}`.
+
+| Identifier | Data |
+|-|-|
+| 00 | 18 digits, ending in the right check digit |
+| 01, 02 | 14 digits, likewise |
+| 11, 13, 15, 17 | A real date in 2000 to 2099, as YYMMDD. Day 00 is allowed |
+| 37 | 1 to 8 digits |
+| 10, 21, 420 | 1 to 20 characters |
+| 400 | 1 to 30 characters |
+
+Characters are ASCII letters, digits and `!"%&'*+,-./:;<=>?_`. The bars hold FNC1, and then the elements in order without their parentheses. Another FNC1 follows each element of varying length, unless it's last. Identifiers, data and those separators may total 48 characters.
+
+Identifiers come only from the template's own text. `TEMPLATE` gives `ERR syntax` if:
+- the text doesn't begin with an identifier, has a stray parenthesis, or has an unknown or repeated identifier;
+- a date has `{#}` or a serial number in it;
+- data under 00, 01 or 02 has either of those and doesn't end in `{%}`.
+
+Other bad data is `ERR fit`, as in `ERR fit field 1: under (01), the right check digit is 3`.
 
 ## What's proved, and what's tested
 The proofs assume that the store library works as it says, and that only this printer has written the data folder. They start from a request that has been parsed, and end at what's saved or at a label's dots.
@@ -99,10 +145,11 @@ Proved for every change to the printer (src/safeguards.stet and src/invariants.s
 - A batch's stock, its counter and its copy of the template are those of the template when it was accepted. They're never edited, and nor are its values, its quantity or a label's record.
 - A batch counts its good labels and no others.
 - The queue has just the batches that are owed labels, in the order that they were accepted. A batch isn't forgotten until it has ended, and it keeps its labels until it's forgotten.
-- Every label of an accepted batch fits, whatever its position and serial number.
+- Every label of an accepted batch fits and has valid GS1 data, whatever its position and serial number, and so whichever other batches are canceled.
 
 Proved of what the printer does (src/guarantees.stet):
 - An accepted `PRINT` queues a batch with the template, quantity and values that were asked for. An accepted `COUNTER` or `TEMPLATE` stores what was sent.
+- No `TEMPLATE` or `PRINT` is accepted if its template has another field in a barcode's area.
 - An accepted `CANCEL` cancels the batch that it names, and nothing else cancels one.
 - `OPEN`, `JAM` and `RUNOUT` take effect when they're saved, and only the right command clears each. The stock changes only by a `LOAD` with the head open, or by running out.
 - A label is good only once all of its rows have been fed. A request prints rows only on a label that it spoils.
@@ -111,14 +158,20 @@ Proved of what the printer does (src/guarantees.stet):
 - Any label that the printer holds can be laid out and drawn without a panic. It shows its batch's template and values, with its own position and serial number.
 
 Proved of the layout (src/layout.stet):
-- A label is laid out if it fits, and refused if it doesn't. It fits if each field's area is on the label, its content fits that area, and the font or Code 39 has all of its characters. A text can't be over 4,096 bytes, and a barcode can't be empty.
-- Once its placeholders are filled, a text keeps every visible character, in order, and a barcode has every character's symbol, in order. Where the lines break, and that the spaces between words are kept, is only tested.
+- A label is laid out if it fits, and refused if it doesn't. It fits if each field's area is on the label, its content fits that area, and the font or the barcode's code has all of its characters. A text can't be over 4,096 bytes, a barcode can't be empty, `{%}` needs a digit before it, and GS1 data has to be valid.
+- Once its placeholders are filled, a text keeps every visible character, in order, and Code 39 has every character's symbol, in order. Where the lines break, and that the spaces between words are kept, is only tested.
+- Each `{%}` is the check digit of the digits before it on that label.
+- Code 128's symbols read back as just the filled text, with the right check symbol, and no barcode in sets B and C holds it in fewer.
+- GS1-128's symbols read back as FNC1 and then just the template's elements, with their separators, in at most 48 characters. Each element's data has the size and format that the table of identifiers gives it, with the right check digit or a real date.
+- An overlap is reported just if another field shares a dot with a barcode's area. With none, the only ink in that area is the barcode's.
 - A dot is black just where a glyph, a bar or a box has one, once that's scaled, aligned and turned. No mark is clipped or leaves its field's area. A spoiled label has just its first rows.
 
 Checked as it runs: the named rules in src/safeguards.stet, before each change is saved, and that a counter never goes past its last number.
 
 Only tested:
-- The shapes of the glyphs and of Code 39's symbols. The barcodes are read back by a test's own decoder, and haven't met a real scanner.
+- The shapes of the glyphs, and of Code 39's and Code 128's symbols. The barcodes are read back by the tests' own decoders, and haven't met a real scanner.
+- That the printer's table of GS1 identifiers, and the characters that it allows in each code, are the ones above.
+- That data from before there was Code 128 still opens, and prints the same dots.
 - Parsing requests and templates, handing them to the proved code, writing replies, and that a valid request is accepted.
 - How much of a roll is left, the count of spoiled labels, and which old batches are forgotten.
 - The speed, and how far the paper has moved when a fault or a cancellation comes, also while a step is being saved.
