@@ -1,8 +1,8 @@
 # Notes
 
 ## Open questions
-- Does `{%}` count as a placeholder? It's taken to, so `A{%}` is stored, and then refused at every `PRINT`.
-- Should GS1's rules on which identifiers go together be enforced, such as that 02 needs 37? The ticket gives none, so any mix is accepted.
+- Should a label with a serial number be reprinted? The ticket asks for any good label, dot for dot, but that would put one serial number on two good labels, against rule 1. So it's refused, as `ERR serials`. To allow it, rule 1 would need an exception, or a way to void the original.
+- Should a label from before barcodes had to be clear be reprinted, if another field is in its barcode's area? A reprint is a newly accepted batch, so rule 8 covers it, and it's refused as `ERR fit`. The test is `PRINT`'s, which goes by the fields' areas, even where they're blank.
 
 ## Rules that must always hold
 1. Whatever goes wrong with the paper, each serial number is on exactly one good label, with its own check digit. None is repeated, and none is skipped.
@@ -14,6 +14,9 @@
 7. Each whole request that reaches the printer runs once, in order, even if I've hung up. Part of a request never runs.
 8. Every barcode on a good label of a newly accepted batch scans as just what I asked for, with valid GS1 data, and no other field's ink in its area.
 9. Every label of an accepted batch fits, whatever its position and serial number, and whichever other batches are canceled.
+10. A reprint that comes out good matches its original, dot for dot.
+11. Reprinting never changes the original label, or its batch's counts.
+12. A reprint that's been accepted gives just one good label, through paper faults and restarts, unless I cancel it.
 
 ## Other rules
 - Batches print in the order they were accepted. One that needs other stock holds up those behind it, until the stock is loaded or it's canceled.
@@ -23,8 +26,9 @@
 - A template that was stored with such an overlap stays listed, and `PRINT` refuses it before looking at its values or its counter. Batches that were already accepted print as they were.
 - A serial number is taken when a good label comes out, so canceling a batch leaves no gap. A batch is refused if its counter couldn't cover both it and the batches that are waiting.
 - A template can use only one counter, in any number of fields, and that counter has to exist when the template is stored.
-- A field with no placeholders is checked when its template is stored, and the others at each `PRINT`. Only the first field that doesn't fit is reported. `TEMPLATE` reports an overlap only if the fields pass their own checks.
+- A field with no placeholders is checked when its template is stored, and the others at each `PRINT`. `{%}` is a placeholder, so `A{%}` is stored and then refused. Only the first field that doesn't fit is reported. `TEMPLATE` reports an overlap only if the fields pass their own checks.
 - A batch is refused whole if any of its labels is too wide or has bad data. If the field fits on the last label, the reply gives the first position where it doesn't.
+- If several refusals apply to a `REPRINT`, it gets the first of `missing`, `spoiled`, `serials`, `fit` and `full`.
 - The digits before a `{%}` may come from text, values, numbers and earlier check digits. In GS1-128 they never include the identifier.
 - GS1 identifiers come only from a template's own text. A parenthesis in a value is bad data.
 - `PRINT` has to give just the values that its template names. A value can be empty, but a barcode can't.
