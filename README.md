@@ -135,6 +135,8 @@ Identifiers come only from the template's own text. `TEMPLATE` gives `ERR syntax
 
 Other bad data is `ERR fit`, as in `ERR fit field 1: under (01), the right check digit is 3`.
 
+The mix of identifiers isn't checked, since a label may spread them over several barcodes. So 02 is accepted without 37, for example.
+
 ## What's proved, and what's tested
 The proofs assume that the store library works as it says, and that only this printer has written the data folder. They start from a request that has been parsed, and end at what's saved or at a label's dots.
 

@@ -22,6 +22,11 @@ test "a separator follows each element of varying size, unless it's last" {
     == "|3712345678|21a|400b|420c|1127010010d"
 }
 
+test "any mix of identifiers is accepted" {
+  expect accepts("02", "09501101530003") and accepts("37", "12")
+  expect filled("(01)09501101530003(02)09501101530003") == "|01095011015300030209501101530003"
+}
+
 test "a mistake in the template's text is one of syntax" {
   expect filled(each("", `{all}`, "A(10)B", " (10)B"))
     == "syntax its text has to begin with an identifier, such as (00)"

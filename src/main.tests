@@ -736,6 +736,13 @@ test "a batch with bad data on any label queues nothing, and uses no serial numb
   })
 }
 
+test "a check digit is a placeholder, so its field is checked at PRINT" {
+  with_server(() => {
+    expect save_bars(700, `A{%} code=128`) == "OK"
+    expect send("PRINT t 1") == `ERR fit field 1: there's no digit before {%}`
+  })
+}
+
 // Stores the template carton, and loads its stock with the head left open. One takes two seconds.
 fn add_carton() {
   expect send("""
