@@ -20,7 +20,13 @@ pub data Batch {
   good: Size = 0,
   spoiled: Size = 0,
   is_canceled: Bool = false,
+  original: Original? = none,  // Only a reprint has one.
 } where good <= quantity
+
+// The label that a reprint repeats. Its position is kept here, since the label may be forgotten.
+pub data Original { key: LabelKey, position: Int }
+
+pub fn Batch.next_position(self) -> Int { @original?.position else @good + 1 }
 
 pub fn Batch.labels_out(self) -> Int { @good + @spoiled }
 

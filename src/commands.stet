@@ -9,6 +9,7 @@ pub fn run(edit state: State, command: Command, travel: Travel?) -> Text {
     :save_template(name, template) => state.save_template(name, template)
     :delete_template(name) => state.delete_template(name)
     :print(template, quantity, values) => return "OK {state.submit(template, quantity, values)}"
+    :reprint(key) => return "OK {state.reprint(key)}"
     :cancel(id) => state.cancel(id, travel)
     :handle(action) => state.handle(action, travel)
   }

@@ -33,6 +33,7 @@ type Request =
   | save(TemplateName, Form)
   | delete(TemplateName)
   | print(TemplateName, Few, Word)
+  | reprint(age: Few, number: Few)
   | cancel(age: Few)  // 1 is the newest batch.
 
 type Step =
@@ -45,7 +46,7 @@ const width = 30
 
 // ## The model
 
-data Printed { summary: Text, text: Text, rows: Int }
+data Printed { summary: Text, text: Text, rows: Int, position: Int }
 
 data Order {
   template: TemplateName,
@@ -54,6 +55,7 @@ data Order {
   quantity: Int,
   owed: Int,
   good: Int = 0,
+  original: Printed? = none,
   labels: List<Printed> = [],
 }
 
@@ -82,11 +84,14 @@ fn Model.put_out_label(edit self, is_good: Bool) {
     if is_good { @next_serials.increment(counter) }
   }
 
-  facts = "position={order.good + 1} serial={serial else "none"}"
+  position = order.original?.position else order.good + 1
+  facts = "position={position} serial={serial else "none"}"
   order.labels.push(Printed {
     summary: if is_good { "good {facts}" } else { "spoiled {facts} rows={@rows}" },
-    text: "{order.form.caption.name}{order.value.name}{order.good + 1}{serial else ""}",
+    text: order.original?.text
+      else "{order.form.caption.name}{order.value.name}{position}{serial else ""}",
     rows: @rows,
+    position,
   })
 
   if is_good {
@@ -156,6 +161,14 @@ fn Model.answer(edit self, request: Request) -> Text {
       @orders.push(Order { template, form, value, quantity, owed: quantity })
       return "OK {@orders.size}"
     }
+    :reprint(age, number) => {
+      order = @orders.get(@batch_id(age) - 1) else return "ERR missing"
+      original = order.labels.get(number - 1) else return "ERR missing"
+      if original.rows < order.form.height { return "ERR spoiled" }
+      if order.form.counter is not none { return "ERR serials" }
+      @orders.push(Order { ..order, quantity: 1, owed: 1, good: 0, original, labels: [] })
+      return "OK {@orders.size}"
+    }
     :cancel(age) => {
       index = @batch_id(age) - 1
       if index < 0 { return "ERR missing" }
@@ -185,6 +198,7 @@ fn Model.spell(self, request: Request) -> Text {
     }
     :delete(name) => "DELETE {name.name}"
     :print(template, quantity, value) => "PRINT {template.name} {quantity} v={value.name}"
+    :reprint(age, number) => "REPRINT {@batch_id(age)} {number}"
     :cancel(age) => "CANCEL {@batch_id(age)}"
   }
 }
@@ -296,6 +310,23 @@ test "the printer agrees with the model" (steps: List<Step>) { compare(steps) }
 test "the printer agrees with the model on a long, busy run" {
   var rng = random.new(each(0..20))
   compare(List.filled_by(150, _ => busy_step(edit rng)))
+}
+
+// Few of a busy run's labels are recent and have no serial number, as a reprint needs.
+test "the printer agrees with the model on a run with many reprints" {
+  var rng = random.new(each(0..20))
+  opening: List<Step> = [
+    :request(:cancel(1)),
+    :request(:save(:t, Form { height: 9, caption: :x, counter: none })),
+    :request(:print(:t, 4, :z)),
+  ]
+  compare(
+    opening + List.filled_by(150, _ => match rng.below(3) {
+      0 => Step.request(:reprint(1 + rng.below(4), 1 + rng.below(3)))
+      1 => :feed(9)
+      else => busy_step(edit rng)
+    })
+  )
 }
 
 fn busy_step(edit rng: random.Rng) -> Step {

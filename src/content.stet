@@ -18,7 +18,7 @@ pub type Piece =
 pub data Content { pieces: List<Piece> }
 
 // What the placeholders stand for on one label. The position is the label's place among its
-// batch's good labels, from 1.
+// batch's good labels, from 1. A reprint has its original's.
 pub data Filling { values: Map<Name, Text> = Map(), serial: Text = "", position: Int = 1 }
 
 // They differ only in their numbers, and none of this one's has more digits.

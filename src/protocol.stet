@@ -17,6 +17,7 @@ pub type Command =
   | save_template(name: Name, template: Template)
   | delete_template(name: Name)
   | print(template: Name, quantity: Quantity, values: Settings)
+  | reprint(LabelKey)
   | cancel(BatchId)
   | handle(Action)
 
@@ -27,7 +28,7 @@ table usage(command: Str) -> Str? {
   "DELETE"                               => "template"
   "PRINT"                                => "template quantity name=value..."
   "BATCH" or "CANCEL" or "LABELS"        => "batch"
-  "LABEL"                                => "batch number"
+  "LABEL" or "REPRINT"                   => "batch number"
   "LOAD"                                 => "width height labels"
   "COUNTERS" or "TEMPLATES" or "BATCHES" or "STATUS" => "no arguments"
   "OPEN" or "CLOSE" or "JAM" or "RUNOUT" => "no arguments"
@@ -54,6 +55,7 @@ pub fn parse(line: [u8], body: [List<u8>]) -> Request {
     ["DELETE", name] => :command(:delete_template(parse_name(name)))
     ["PRINT", name, quantity, ..] =>
       :command(:print(parse_name(name), parse_quantity(quantity), words.parse_settings(parts[3..])))
+    ["REPRINT", id, number] => :command(:reprint((parse_number(id), parse_number(number))))
     ["CANCEL", id] => :command(:cancel(parse_number(id)))
     ["BATCHES"] => :query(:batches)
     ["BATCH", id] => :query(:batch(parse_number(id)))

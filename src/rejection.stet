@@ -8,7 +8,8 @@ pub type Reason =
   | values   // A batch's values aren't the ones that its template names.
   | fit      // A field can't be drawn whole.
   | head     // The print head has to be opened or closed first.
-  | serials  // The counter has too few numbers left for the batch.
+  | serials  // The counter has too few numbers left for the batch, or a reprint would repeat one.
+  | spoiled  // The label is spoiled, so it can't be reprinted.
   | ended    // The batch is done or canceled already.
   | full     // One of the printer's quotas is used up.
   | down     // The change couldn't be saved, and had no effect.

@@ -26,6 +26,9 @@ pub State is saved_state.Stored {
     copied = tx.keeps_rule("a new batch is its template's", new_batches_match(before, after))
     proved require copied
 
+    repeated = tx.keeps_rule("a reprint is its original's", reprints_match(before, after))
+    proved require repeated
+
     as_asked = tx.keeps_rule("a batch stays as it was asked for", orders_are_fixed(before, after))
     proved require as_asked
 
@@ -133,10 +136,28 @@ fn new_batches_match(before: State, after: State) -> Bool {
   after.batches.all_changes(before.batches, (id, was, now) => {
     if was is not none { return true }
     batch = now else return true
+    if batch.original is not none { return true }  // `reprints_match` judges these.
     design = after.designs.get(id) else return false
     before.templates.get(batch.template) == design.template
       and batch.stock == design.template.extent
       and batch.counter == design.template.counter()
+  })
+}
+
+// A new reprint is for one label, with the design and position of a good one that has no serial
+// number.
+fn reprints_match(before: State, after: State) -> Bool {
+  after.batches.all_changes(before.batches, (id, was, now) => {
+    if was is not none { return true }
+    batch = now else return true
+    Original { key, position } = batch.original else return true
+    source = before.batches.get(key.0) else return false
+    before.labels.get(key) == Label { outcome: :good, position, serial: none }
+      and after.designs.get(id) == before.designs.get(key.0)
+      and batch.template == source.template
+      and batch.stock == source.stock
+      and batch.counter is none
+      and batch.quantity == 1
   })
 }
 
@@ -147,6 +168,7 @@ fn orders_are_fixed(before: State, after: State) -> Bool {
     batch.template == old_batch.template
       and batch.stock == old_batch.stock
       and batch.counter == old_batch.counter
+      and batch.original == old_batch.original
       and (batch.is_canceled or not old_batch.is_canceled)
   })
 }
@@ -170,7 +192,7 @@ fn record_is_true(before: State, after: State) -> Bool {
   if before.labels.has(key) { return true }
   label = after.labels.get(key)
     else return rows == 0 or (after.mechanism.rows_done >= rows and after.queue.first() == key.0)
-  if label.position != batch.good + 1 { return false }
+  if label.position != (batch.original?.position else batch.good + 1) { return false }
 
   :spoiled(shown) = label.outcome else return true
   before.mechanism.roll is some(roll) and max(rows, 1) <= shown < roll.stock.height

@@ -3,7 +3,7 @@ part guarantees, invariants, safeguards
 
 import server/saved_state
 import server/store
-import ./batches { Batch, BatchId, Design, Label, LabelKey, Outcome, Quantity, Serial }
+import ./batches { Batch, BatchId, Design, Label, LabelKey, Original, Outcome, Quantity, Serial }
 import ./content { Filling }
 import ./counters { Counter }
 import ./layout { Layout }
@@ -84,6 +84,10 @@ fn State.queued_batch(self, id: BatchId) -> Batch {
   @batches.get(id) else panic("a batch is kept while it's in the queue")
 }
 
+fn State.design(self, id: BatchId) -> Design {
+  @designs.get(id) else panic("a design is kept as long as its batch")
+}
+
 // The batch that's printing, or is waiting to.
 pub fn State.current_batch(self) -> Batch? { @queued_batch(try @queue.first()) }
 
@@ -94,11 +98,31 @@ pub fn State.submit(edit self, name: Name, quantity: Quantity, values: Settings)
   counter = design.template.counter()
   serial = if counter is some(counter_name) { @check_serials(counter_name, quantity) } else { "" }
   design.check(serial, quantity)
+  @enqueue(Batch { template: name, stock: design.template.extent, counter, quantity }, design)
+}
+
+// Queues a batch of one label that's the same as this one.
+pub fn State.reprint(edit self, key: LabelKey) -> BatchId {
+  label = @label(key)
+  if label.outcome is not :good { fail Rejection(:spoiled, "that label is spoiled") }
+  if label.serial is not none {
+    fail Rejection(:serials, "that label has a serial number, which can be on only one good label")
+  }
+
+  design = @design(key.0)
+  layout.check_clear_bars(design.template)  // It may have been printed before that was a rule.
+
+  Batch { template, stock, .. } = @batch(key.0)
+  original = Original { key, position: label.position }
+  @enqueue(Batch { template, stock, counter: none, quantity: 1, original }, design)
+}
+
+fn State.enqueue(edit self, batch: Batch, design: Design) -> BatchId {
   if @queue.size >= max_queue_size { fail Rejection(:full, "too many batches are waiting") }
 
   @last_batch += 1
   id = @last_batch
-  @batches.insert(id, Batch { template: name, stock: design.template.extent, counter, quantity })
+  @batches.insert(id, batch)
   @designs.insert(id, design)
   @queue.push(id)
   if @batches.size() > batches_to_keep { @forget_oldest_batch() }
@@ -229,7 +253,8 @@ fn State.record_label(edit self, outcome: Outcome) {
     }
   }
 
-  @labels.insert((id, batch.labels_out() + 1), Label { outcome, position: batch.good + 1, serial })
+  position = batch.next_position()
+  @labels.insert((id, batch.labels_out() + 1), Label { outcome, position, serial })
   if outcome is :good { batch.good += 1 } else { batch.spoiled += 1 }
   if batch.owed() == 0 { _ = @queue.remove(0) }
   @batches.put(id, batch)
@@ -245,7 +270,7 @@ pub fn State.label(self, key: LabelKey) -> Label {
 
 // What a label shows, or would have if it hadn't been spoiled.
 pub fn State.lay_out(self, id: BatchId, label: Label) -> Layout {
-  design = @designs.get(id) else panic("a design is kept as long as its batch")
+  design = @design(id)
   serial = label.serial.map(it => @format_serial(it)) else ""
   design.lay_out(serial, label.position) catch _ {
     panic("the batch was accepted, so its labels fit")

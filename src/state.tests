@@ -61,7 +61,10 @@ fn broken_rule(
   before.feed(stock.height)
   before.feed(rows)
   if is_open { before.handle(:open) }
+  rule_broken_by(before, make_edit)
+}
 
+fn rule_broken_by(before: State, make_edit: fn(edit State) fails Rejection) -> Text {
   var after = copy before, tx = saved_state.fake_tx("", Moment.epoch())
   make_edit(edit after)
   saved_state.run_rules(before, after, edit tx)
@@ -126,6 +129,56 @@ test "a batch's stock and counter are its template's, from first to last" {
 
   expect "a batch stays as it was asked for"
     == broken_rule(make_edit: state => { _ = state.batches.update(1, falsify) })
+}
+
+// Returns the rule that an edit breaks, on a printer that has printed two labels with no serial
+// number as batch 1, and has a reprint of the second waiting as batch 2.
+fn rule_broken_with_reprint(make_edit: fn(edit State) fails Rejection) -> Text {
+  var before = ready_printer()
+  before.save_template("t", templates.parse(stock, [copy `TEXT 0 0 60 9 {#}`.bytes]))
+  print_batch(edit before, 2)
+  _ = before.reprint((1, 2))
+  rule_broken_by(before, make_edit)
+}
+
+test "a reprint can't differ from its original, or be for more than one label" {
+  expect rule_broken_with_reprint(state => { _ = state.reprint((1, 1)) }) == "none"
+  expect "a reprint is its original's" == rule_broken_with_reprint(state => {
+    id = state.reprint((1, 1))
+    var batch = state.batch(id), design = state.design(id)
+    match each(0..7) {
+      0 => batch.stock.height += 1
+      1 => batch.counter = "n"
+      2 => batch.template = "other"
+      3 => batch.quantity = 2
+      4 => batch.original = Original { key: (1, 1), position: 2 }
+      5 => design.values["v"] = "other"
+      else => design.template.fields.clear()
+    }
+
+    state.batches.put(id, batch)
+    state.designs.put(id, design)
+  })
+}
+
+test "a reprint can't lose its original's position" {
+  expect rule_broken_with_reprint(state => state.feed(stock.height)) == "none"
+  expect "a batch stays as it was asked for" == rule_broken_with_reprint(state => {
+    _ = state.batches.update(2, batch => { batch.original = none })
+  })
+
+  expect "a label is recorded as it was printed" == rule_broken_with_reprint(state => {
+    state.feed(stock.height)
+    _ = state.labels.update((2, 1), label => { label.position = 1 })
+  })
+}
+
+test "a reprint can't be of a label with a serial number, even by leaving that off" {
+  expect "a reprint is its original's" == broken_rule(make_edit: state => {
+    original = Original { key: (1, 1), position: 1 }
+    batch = Batch { template: "t", stock, counter: none, quantity: 1, original }
+    _ = state.enqueue(batch, state.design(1))
+  })
 }
 
 test "a batch that's kept can't lose a label or its design" {

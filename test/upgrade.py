@@ -34,6 +34,8 @@ try:
     assert client.listing("TEMPLATES") == ["old size=200x60 fields=2"]
     client.send("PRINT old 1")
     assert client.stream.readline() == "ERR fit field 1: its barcode's area overlaps field 2\n"
+    client.send("REPRINT 1 1")
+    assert client.stream.readline() == "ERR fit field 1: its barcode's area overlaps field 2\n"
     assert len(client.listing("BATCHES")) == 2
 finally:
     printer.kill()
