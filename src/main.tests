@@ -808,6 +808,162 @@ test "a carton that takes a canceled batch's serial number gets that number's ch
   })
 }
 
+// ## Reprints
+
+// Stores the template tag, and has batch 1 print three of it, as far as a roll of this size lasts.
+// At `with_server`'s speed, one takes 200 ms.
+fn print_docks(roll: Int = 10) {
+  expect send("""
+    TEMPLATE tag 100 40
+    TEXT 0 0 100 9 "\{dock} \{#} of 3"
+    BARS 0 10 100 30 "\{dock}-\{#}" code=128
+    END
+    PRINT tag 3 dock=B7
+    """)
+    == "OK\nOK 1"
+  print_on_roll(roll)
+}
+
+fn print_on_roll(labels: Int) {
+  expect send("OPEN\nLOAD 100 40 {labels}\nCLOSE") == "OK\nOK\nOK"
+  wait(2s)
+}
+
+fn good_rows(batch: Int, number: Int) -> List<Text> {
+  reply = send("LABEL {batch} {number}")
+  lines = reply.lines()
+  expect lines[0].starts_with("OK ") and lines[0].contains(" good ")
+  lines[1..].map(line => copy line)
+}
+
+fn restart_after_power_loss() {
+  scenarios.close("client")
+  power_loss()
+  start([])
+}
+
+test "a reprint is a batch of one label that's the same as its original" {
+  with_server(() => {
+    print_docks()
+    original = good_rows(1, 2)
+    expect scanner.read_row(original[10]) == "B7-2"
+    for column, character in "B7 2 of 3".bytes {
+      for y in 0..9 {
+        for x in 0..5 {
+          expect (original[y][6 * column + x] == '#') == font.is_inked(character, x, y)
+        }
+      }
+    }
+
+    expect send("REPRINT 1 2") == "OK 2"
+    wait(1s)
+    expect send("BATCH 2") == "OK 2 done template=tag quantity=1 good=1 spoiled=0"
+    expect send("LABELS 2") == "OK 1\n1 good position=2 serial=none"
+    expect good_rows(2, 1) == original and good_rows(1, 2) == original
+    expect send("BATCH 1") == "OK 1 done template=tag quantity=3 good=3 spoiled=0"
+    expect send("STATUS") == "OK idle stock=100x40 left=6 queued=0"
+
+    expect send("REPRINT 2 1") == "OK 3"
+    wait(1s)
+    expect send("LABEL 3 1") == send("LABEL 1 2")
+  })
+}
+
+test "a reprint needs its original's stock, and outlasts its template and a restart" {
+  with_server(() => {
+    print_docks()
+    expect send("TEMPLATE tag 60 20\nBOX 0 0 60 20\nEND") == "OK"
+    expect send("OPEN\nLOAD 60 20 5\nCLOSE\nREPRINT 1 3") == "OK\nOK\nOK\nOK 2"
+    expect send("STATUS") == "OK wrong_stock stock=60x20 left=5 queued=1 batch=2 needs=100x40 row=0"
+    expect send("DELETE tag\nREPRINT 1 1") == "OK\nOK 3"
+
+    restart_after_power_loss()
+    print_on_roll(10)
+    expect good_rows(2, 1) == good_rows(1, 3) and good_rows(3, 1) == good_rows(1, 1)
+  })
+}
+
+test "a reprint is refused if it's malformed, its label isn't there or the queue is full" {
+  with_server(() => {
+    print_docks()
+    expect send("REPRINT 9 1") == "ERR missing there's no batch 9"
+    expect send("REPRINT 1 4") == "ERR missing batch 1 has no label 4"
+    expect send("REPRINT 1 0") == "ERR missing batch 1 has no label 0"
+    expect send("REPRINT 1") == "ERR syntax REPRINT takes batch number"
+    expect send("REPRINT 1 x") == "ERR syntax a number is malformed or too large"
+    expect send("REPRINT 1 2 3") == "ERR syntax REPRINT takes batch number"
+    expect send("BATCHES") == "OK 1\n1 done template=tag quantity=3 good=3 spoiled=0"
+
+    expect send("OPEN") == "OK"
+    expect send("REPRINT 1 1\n".repeat(100)) == List.filled_by(100, i => "OK {i + 2}").join("\n")
+    expect send("REPRINT 1 1") == "ERR full too many batches are waiting"
+    expect send("CANCEL 2\nREPRINT 1 1") == "OK\nOK 102"
+  })
+}
+
+test "a jam spoils a reprint like any label, and a spoiled label can't be reprinted" {
+  with_server(() => {
+    print_docks()
+    expect send("REPRINT 1 2") == "OK 2"
+    expect send("JAM\nOPEN\nCLOSE") == "OK\nOK\nOK"
+    wait(1s)
+    expect send("LABELS 2")
+      == "OK 2\n1 spoiled position=2 serial=none rows=20\n2 good position=2 serial=none"
+    expect send("REPRINT 2 1") == "ERR spoiled that label is spoiled"
+    expect send("REPRINT 2 2") == "OK 3"
+    wait(1s)
+    expect good_rows(3, 1) == good_rows(1, 2)
+  })
+}
+
+test "a reprint waits behind its original's batch, unless that's canceled" {
+  with_server(() => {
+    print_docks(roll: 2)
+    expect send("REPRINT 1 3") == "ERR missing batch 1 has no label 3"
+    is_canceled = each(false, true)
+    if is_canceled { expect send("CANCEL 1") == "OK" }
+    expect send("REPRINT 1 1") == "OK 2"
+    if not is_canceled {
+      print_on_roll(1)
+      expect send("BATCHES") == """
+        OK 2
+        1 done template=tag quantity=3 good=3 spoiled=0
+        2 queued template=tag quantity=1 good=0 spoiled=0
+        """
+    }
+
+    print_on_roll(1)
+    expect good_rows(2, 1) == good_rows(1, 1)
+  })
+}
+
+test "a reprint's barcode has its original's position, however many digits that has" {
+  with_default_server(() => {
+    expect save_bars(88, `{#} code=128`) == "OK"
+    expect send("OPEN\nLOAD 88 20 1002\nCLOSE\nPRINT t 1000") == "OK\nOK\nOK\nOK 1"
+    wait(30s)
+    expect send("REPRINT 1 100\nREPRINT 1 1000") == "OK 2\nOK 3"
+    for (batch, position) in [(2, 100), (3, 1000)] {
+      expect send("LABELS {batch}") == "OK 1\n1 good position={position} serial=none"
+      expect scanner.read_row(good_rows(batch, 1)[0]) == "{position}"
+    }
+  })
+}
+
+test "a label with a serial number can't be reprinted, since two good labels would have it" {
+  with_server(() => {
+    add_carton()
+    expect send("CLOSE\nPRINT carton 1") == "OK\nOK 1"
+    expect send("JAM\nOPEN\nCLOSE") == "OK\nOK\nOK"
+    wait(3s)
+    expect send("REPRINT 1 1") == "ERR spoiled that label is spoiled"
+    expect send("REPRINT 1 2")
+      == "ERR serials that label has a serial number, which can be on only one good label"
+    expect send("BATCHES") == "OK 1\n1 done template=carton quantity=1 good=1 spoiled=1"
+    expect send("COUNTERS") == "OK 1\ns next=000000009 left=999999991"
+  })
+}
+
 // ## Hanging up
 // A simulated reset discards unread input, which Linux keeps. So long jobs are in test/hangup.py.
 
