@@ -1090,6 +1090,51 @@ test "whatever fails, a confirmed batch is printed, and each serial number is us
   })
 }
 
+test "clients that reprint at once each get their own label, as far as the queue has room" {
+  with_server(() => {
+    print_docks()
+    expect send("OPEN\n{"PRINT tag 1 dock=A\n".repeat(98)}").ends_with("OK 99")
+    replies = simulate(only: [], () => tasks.map_index(3, i => send_on("{i}", "REPRINT 1 {i + 1}")))
+    expect replies.sorted() == ["ERR full too many batches are waiting", "OK 100", "OK 101"]
+
+    _ = send(List.filled_by(98, i => "CANCEL {i + 2}").join("\n"))
+    print_on_roll(9)
+    for i, reply in replies {
+      batch = reply.strip_prefix("OK ")?.to_int() else continue
+      expect send("LABEL {batch} 1") == send("LABEL 1 {i + 1}")
+    }
+  })
+}
+
+test "whatever fails, a confirmed reprint gives one good label, and leaves its original alone" {
+  with_server(() => {
+    print_docks()
+    original = send("LABEL 1 2")
+    reply = simulate(() => {
+      confirmation = send("REPRINT 1 2")
+      _ = send_on("operator", "JAM\nOPEN\nCLOSE")
+      wait(300ms)
+      confirmation
+    })
+
+    expect send_on("after", "OPEN\nCLOSE") == "OK\nOK"
+    wait(5s)
+    restart_after_power_loss()
+    expect send("LABEL 1 2") == original
+    expect send("BATCH 1") == "OK 1 done template=tag quantity=3 good=3 spoiled=0"
+
+    batch = send("BATCH 2")
+    if batch.starts_with("ERR missing") {
+      expect reply != "OK 2"
+    } else {
+      spoiled = number_in(batch, "spoiled")
+      expect batch == "OK 2 done template=tag quantity=1 good=1 spoiled={spoiled}"
+      expect send("LABEL 2 {spoiled + 1}") == original
+      expect number_in(send("STATUS"), "left") == 6 - spoiled
+    }
+  })
+}
+
 test "a shutdown doesn't wait for a batch, which goes on after the restart" {
   with_server(() => {
     add_tag("1")

@@ -28,6 +28,11 @@ def check_largest_labels():
     bars = client.print_largest(fields, f"a={'A' * 22} b={'B' * 20}")
     assert [row.count("#.") for row in client.listing(bars)] == [51 * 3 + 4] * 2400
 
+    # This reprint copies the most fields, and the longest text.
+    [reprint] = client.ask(text.replace("LABEL", "REPRINT"))
+    client.wait_until_idle()
+    assert client.listing(f"LABEL {reprint} 1") == client.listing(text)
+
     solid = client.print_largest(["BOX 0 0 2400 2400 line=1200"] * 100)
     with ThreadPoolExecutor(20) as pool:
         for rows in pool.map(lambda _: Client().listing(solid), range(20)):
