@@ -70,16 +70,24 @@ pub fn Design.lay_out(self, serial: Str, position: Int) -> Layout {
   layout.lay_out(@template, Filling { values: @values, serial, position })
 }
 
-// Whether each of a batch's labels fits, with any serial number that has this many digits.
-pub spec fn Design.always_fits(self, digits: Int, quantity: Quantity) -> Bool {
+// Whether each label up to this position fits, with any serial number that has this many digits.
+pub spec fn Design.always_fits(self, digits: Int, last_position: Int) -> Bool {
   opaque
   every filling: Filling {
     if identical(filling.values, @values)
         and content.is_digits(filling.serial)
         and filling.serial.size == digits
-        and 1 <= filling.position <= quantity {
+        and 1 <= filling.position <= last_position {
       layout.label_fits(@template, filling)
     }
+  }
+}
+
+// So a reprint needs no check of its own.
+pub proof fn earlier_labels_fit(design: Design, digits: Int, last_position: Int) {
+  require design.always_fits(digits, last_position)
+  claim every position: Int {
+    if position <= last_position { design.always_fits(digits, position) }
   }
 }
 

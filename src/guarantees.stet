@@ -16,6 +16,7 @@ pub fn prove_request(edit state: State, command: Command, travel: Travel?) -> Te
       and state.batches.row(id) is some(batch)
       and batch.template == template
       and batch.quantity == quantity
+      and batch.original is none
       and state.designs.row(id) is some(design)
       and identical(design.values, values)
   }
@@ -31,7 +32,7 @@ pub fn prove_request(edit state: State, command: Command, travel: Travel?) -> Te
 
   // Neither a new template nor a new batch has another field in a barcode's area.
   claim if succeeds and command is :save_template(_, template) { layout.has_clear_bars(template) }
-  claim if succeeds and command is :print(_, _, _) {
+  claim if succeeds and command is :print(_, _, _) | :reprint(_) {
     state.queue.last() is some(id)
       and state.designs.row(id) is some(design)
       and layout.has_clear_bars(design.template)
@@ -46,6 +47,76 @@ pub fn prove_request(edit state: State, command: Command, travel: Travel?) -> Te
   }
 
   commands.run(edit state, command, travel)
+}
+
+pub fn prove_reprinting(edit state: State, key: LabelKey, travel: Travel?) -> Text {
+  spec was = old state
+
+  // Any good label can be reprinted while the queue has room, unless that would repeat a serial
+  // number or put another field in a barcode's area.
+  claim succeeds
+    == (was.batches.row(key.0) is not none
+      and was.labels.row(key) is some(label)
+      and label.outcome is :good
+      and label.serial is none
+      and was.designs.row(key.0) is some(design)
+      and layout.has_clear_bars(design.template)
+      and was.queue.size < 100)
+
+  // It joins the back of the queue, and the reply is its number.
+  claim if succeeds {
+    state.queue.last() is some(id)
+      and state.queue == was.queue + [id]
+      and result == "OK {id}"
+      and state.holds_reprint(id, was, key)
+  }
+
+  // No label or older batch changes, though one that has ended may be forgotten.
+  claim every other: LabelKey {
+    state.labels.row(other) is none or state.labels.row(other) == was.labels.row(other)
+  }
+
+  claim every id: BatchId {
+    if was.batches.row(id) is some(before) and state.batches.row(id) is some(after) {
+      after == before
+    }
+  }
+
+  commands.run(edit state, :reprint(key), travel)
+}
+
+// This batch is a reprint of a label that the printer held earlier. The safeguards let none of this
+// change while the batch is kept.
+spec fn State.holds_reprint(self, id: BatchId, earlier: State, key: LabelKey) -> Bool {
+  @batches.row(id) is some(batch)
+    and earlier.labels.row(key) is some(original)
+    and original.outcome is :good
+    and original.serial is none
+    and batch.quantity == 1
+    and batch.counter is none
+    and batch.original?.position == original.position
+    and identical(@designs.row(id), earlier.designs.row(key.0))
+}
+
+// A reprint that comes out good is drawn just as its original was, even if that's forgotten by now.
+pub proof fn reprint_matches(
+  state: State,
+  key: LabelKey,
+  label: Label,
+  earlier: State,
+  original_key: LabelKey,
+  original: Label,
+) {
+  require state.is_sound(), state.holds_reprint(key.0, earlier, original_key)
+  require state.labels.row(key) == label, label.outcome is :good
+  require earlier.labels.row(original_key) == original
+
+  // `prove_fetching` shows that these calls return.
+  claim if state.lay_out(key.0, label) returns repeated {
+    if earlier.lay_out(original_key.0, original) returns first {
+      label.draw(repeated) == original.draw(first)
+    }
+  }
 }
 
 // The safeguards trust what the State says of the head and the paper, and this is where that comes

@@ -117,10 +117,15 @@ spec fn State.batches_fit(self) -> Bool {
       @designs.row(id) is some(design)
         and design.template.extent == batch.stock
         and (if batch.counter is some(name) { @counters.row(name) is not none })
-        and design.always_fits(@serial_digits(batch.counter), batch.quantity)
+        and last_position(batch) >= 1
+        and design.always_fits(@serial_digits(batch.counter), last_position(batch))
     }
   }
 }
+
+spec fn first_position(batch: Batch) -> Int { batch.original?.position else 1 }
+
+spec fn last_position(batch: Batch) -> Int { batch.original?.position else batch.quantity }
 
 spec fn State.serial_digits(self, counter: Name?) -> Int {
   name = counter else return 0
@@ -132,7 +137,7 @@ spec fn State.labels_belong(self) -> Bool {
   every key: LabelKey {
     if @labels.row(key) is some(label) {
       @batches.row(key.0) is some(batch)
-        and 1 <= label.position <= batch.quantity
+        and first_position(batch) <= label.position <= last_position(batch)
         and label.serial?.counter == batch.counter
         and if label.serial is some(serial) {
           @counters.row(serial.counter) is some(counter) and 0 <= serial.number < counter.end()

@@ -48,6 +48,13 @@ pub State is saved_state.Stored {
     if not tx.skips_proof {
       proved require if before.has_unique_serials() { after.has_unique_serials() }
 
+      // `reprint_matches` needs this, since `==` ignores the order of a design's values.
+      proved require every id: BatchId {
+        if before.designs.row(id) is some(was) and after.designs.row(id) is some(now) {
+          identical(was, now)
+        }
+      }
+
       spec was_sound = before.is_sound()
       proved require if was_sound { served }
       proved require if was_sound { in_order }

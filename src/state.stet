@@ -113,6 +113,12 @@ pub fn State.reprint(edit self, key: LabelKey) -> BatchId {
   layout.check_clear_bars(design.template)  // It may have been printed before that was a rule.
 
   Batch { template, stock, .. } = @batch(key.0)
+  proof {
+    if @batches.row(key.0) is some(source) and design.always_fits(0, last_position(source)) {
+      batches.earlier_labels_fit(design, 0, last_position(source))
+    }
+  }
+
   original = Original { key, position: label.position }
   @enqueue(Batch { template, stock, counter: none, quantity: 1, original }, design)
 }
