@@ -8,6 +8,7 @@ spec fn State.is_sound(self) -> Bool {
     and @has_fair_queue()
     and @batches_fit()
     and @labels_belong()
+    and @reprints_keep_position()
 }
 
 pub proof fn new_printer_is_sound() { claim State {}.is_sound() }
@@ -123,8 +124,6 @@ spec fn State.batches_fit(self) -> Bool {
   }
 }
 
-spec fn first_position(batch: Batch) -> Int { batch.original?.position else 1 }
-
 spec fn last_position(batch: Batch) -> Int { batch.original?.position else batch.quantity }
 
 spec fn State.serial_digits(self, counter: Name?) -> Int {
@@ -137,11 +136,20 @@ spec fn State.labels_belong(self) -> Bool {
   every key: LabelKey {
     if @labels.row(key) is some(label) {
       @batches.row(key.0) is some(batch)
-        and first_position(batch) <= label.position <= last_position(batch)
+        and 1 <= label.position <= last_position(batch)
         and label.serial?.counter == batch.counter
         and if label.serial is some(serial) {
           @counters.row(serial.counter) is some(counter) and 0 <= serial.number < counter.end()
         }
+    }
+  }
+}
+
+// Each of a reprint's labels has its original's position.
+spec fn State.reprints_keep_position(self) -> Bool {
+  every key: LabelKey {
+    if @labels.row(key) is some(label) and @batches.row(key.0)?.original is some(original) {
+      label.position == original.position
     }
   }
 }

@@ -72,6 +72,7 @@ pub State is saved_state.Stored {
 
       proved require if was_sound { after.batches_fit() }
       proved require if was_sound and before.has_next_serial() { after.labels_belong() }
+      proved require if was_sound { after.reprints_keep_position() }
 
       // This follows from the lines above, and makes sure that they leave no part of it out.
       proved require if was_sound { after.is_sound() }

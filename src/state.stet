@@ -132,6 +132,17 @@ fn State.enqueue(edit self, batch: Batch, design: Design) -> BatchId {
   @designs.insert(id, design)
   @queue.push(id)
   if @batches.size() > batches_to_keep { @forget_oldest_batch() }
+
+  // The batches that were waiting still are, so the queue's rules needn't follow each edit above.
+  spec before = old self
+  prove if before.has_fair_queue() {
+    every other in before.queue { other < id and is_waiting(self, other) }
+  }
+
+  prove if before.has_fair_queue() {
+    before.queue.filter(other => is_waiting(self, other)) == before.queue
+  }
+
   id
 }
 
