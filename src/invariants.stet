@@ -80,9 +80,10 @@ proof fn serials_last(before: State, after: State) {
   require every name: Name { keeps_promises(before, after, name) }
   claim after.has_enough_serials()
 
+  queue = before.queue
+
   // The old queue is owed less by at least what was used, and the batches that left it are owed
   // none.
-  queue = before.queue
   prove every name: Name { after.serials_promised(name) <= after.serials_left(name) } by {
     prove keeps_promises(before, after, name)
     used = max(before.serials_left(name) - after.serials_left(name), 0)

@@ -8,8 +8,6 @@ pub proof fn fills_alike(content: Content, filling: Filling, sample: Filling) {
   says_alike(content.pieces, filling, sample)
   prove every at, piece in content.pieces {
     piece.can_follow(said(content.pieces[..at], filling), filling)
-  } by {
-    says_alike(content.pieces[..at], filling, sample)
   }
 }
 

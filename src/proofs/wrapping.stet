@@ -75,17 +75,11 @@ proof fn takes_line_end(text: [u8], size: Int, line: Int, columns: Int) {
 
   claim ends_line(text, size, line, columns)
 
-  if next > size {
-    pen.writes_spaces(Pen { line }.write(text[..size], columns), text[size..next], columns)
-  }
-
   if next < text.size {
     start = text.skip(next + 1, " ")
     if start > next + 1 {
       pen.writes_spaces(Pen { line: line + 1 }, text[next + 1..start], columns)
     }
-
-    splits_at(text[..start], next + 1, line, columns)
   }
 }
 
