@@ -58,6 +58,7 @@ A request is a line of words, quoted as in a shell. A reply is `OK …` or `ERR 
 | `TEMPLATE name width height` | Stores or replaces a template. A line for each field follows, and then `END` |
 | `DELETE template` | Removes a template |
 | `PRINT template quantity name=value…` | Queues a batch, and replies with its number. It's refused if any label wouldn't fit, or would have bad data |
+| `REPRINT batch number` | Queues a batch of one label that's the same as that one, and replies with the new batch's number |
 | `CANCEL batch` | Stops a batch |
 | `STATUS` | `idle`, `printing`, `stalled`, `head_open`, `jammed`, `out_of_paper` or `wrong_stock`, and then the roll and the queue |
 | `BATCH batch` | `queued`, `done` or `canceled`, with its counts of good and spoiled labels |
@@ -74,9 +75,31 @@ A request is a line of words, quoted as in a shell. A reply is `OK …` or `ERR 
 
 The printer keeps 1,000 batches and 100,000 labels. When a new batch or label would go past that, the oldest batch that has ended is forgotten with its labels, without notice, and even if nobody has fetched them. Its serial numbers stay used.
 
-src/rejection.stet explains each `reason`. The printer closes the connection after three: `unknown`, `too_long` and `busy`. After `ERR unsure` or no reply, look at `BATCHES` before you send a `PRINT` again, since one that's sent twice prints twice.
+src/rejection.stet explains each `reason`. The printer closes the connection after three: `unknown`, `too_long` and `busy`. After `ERR unsure` or no reply, look at `BATCHES` before you send a `PRINT` or a `REPRINT` again, since one that's sent twice prints twice.
 
 Every whole request that reaches the printer runs once, in order, even if you've hung up. A last line with no line feed doesn't run, and nor does a template with no `END`. You can close without reading after a job of up to 32 KB that's written in one go on the same machine. TCP itself may drop the end of other jobs. **The safe way to send any job** is to read the replies as you write, and to close only once you have the last one.
+
+## Reprinting a label
+`REPRINT` names a label as `LABEL` does, and prints it again, dot for dot. If batch 1's second label says "2 of 3", so does this one:
+
+    > REPRINT 1 2
+    OK 2
+    > LABELS 2
+    OK 1
+    1 good position=2 serial=none
+
+The new batch waits its turn, needs the same stock, and is listed, fetched, canceled and reprinted like any other. It has the original's template name and `quantity=1`, and its label has the original's `position=`. The original's batch may be done, canceled or still queued, and its template may have been replaced or deleted. An accepted reprint still prints if the original is then forgotten.
+
+A refusal changes nothing, and leaves the connection open.
+
+| Refusal | Why |
+|-|-|
+| `ERR syntax` | The arguments aren't two numbers |
+| `ERR missing` | There's no such batch, or it has no such label |
+| `ERR spoiled` | The label is spoiled |
+| `ERR serials` | The label has a serial number, which can be on only one good label. Use `PRINT` to get a label with a new number |
+| `ERR fit` | The label is from a template that an earlier version stored with another field in a barcode's area |
+| `ERR full` | 100 batches are waiting |
 
 ## Fields
     TEXT x y width height text [scale=1] [align=left] [turn=0]
@@ -92,7 +115,7 @@ The four numbers are the field's area, from the label's top left corner. `turn` 
   - `code=gs1` is GS1-128, which is Code 128 with the data described below.
 - **Placeholders** work in both. `{name}` is a value from `PRINT`, `{#name}` is a counter's serial number, and `{#}` is the label's position in its batch, from 1. `{%}` is the GS1 check digit of the unbroken run of digits just before it, once that's filled in, and is `ERR fit` if there's no digit there. Write `{{` or `}}` for a brace.
 
-A barcode's area can't share a dot with the area of a text or another barcode, or with a box's line. That's `ERR fit`, naming both fields. Touching is fine, and so is a box around it. If an earlier version stored such a template, `PRINT` refuses it until you replace it, but its accepted batches still print.
+A barcode's area can't share a dot with the area of a text or another barcode, or with a box's line. That's `ERR fit`, naming both fields. Touching is fine, and so is a box around it. If an earlier version stored such a template, `PRINT` refuses it until you replace it, but its accepted batches still print. Their labels can't be reprinted.
 
 ## Cartons with SSCCs
 An SSCC has 18 digits: an extension digit, your company prefix, a serial number and a check digit. Give the counter as many digits as that leaves, and let `{%}` work out each label's check digit.
@@ -144,14 +167,16 @@ Proved for every change to the printer (src/safeguards.stet and src/invariants.s
 - No two good labels that the printer holds have the same serial number from one counter. Each takes its counter's next number, and nothing else moves a counter, so none is skipped or used again.
 - A counter always has enough numbers for all of its waiting batches.
 - A label gains a row or comes out good only if the head is closed, there's no jam, and the stock is the size that its batch needs. A half-printed label doesn't outlast a fault, and a spoiled one has at least one row, but fewer than the stock has.
-- A batch's stock, its counter and its copy of the template are those of the template when it was accepted. They're never edited, and nor are its values, its quantity or a label's record.
+- A batch's stock, its counter and its copy of the template are those of the template when it was accepted. A reprint takes its stock, template, values and position from a good label with no serial number, and is for one label. None of those is ever edited, and nor are a batch's values, its quantity or a label's record.
 - A batch counts its good labels and no others.
 - The queue has just the batches that are owed labels, in the order that they were accepted. A batch isn't forgotten until it has ended, and it keeps its labels until it's forgotten.
 - Every label of an accepted batch fits and has valid GS1 data, whatever its position and serial number, and so whichever other batches are canceled.
 
 Proved of what the printer does (src/guarantees.stet):
 - An accepted `PRINT` queues a batch with the template, quantity and values that were asked for. An accepted `COUNTER` or `TEMPLATE` stores what was sent.
-- No `TEMPLATE` or `PRINT` is accepted if its template has another field in a barcode's area.
+- A `REPRINT` is accepted just if its label is there, is good, has no serial number and has clear barcodes, and fewer than 100 batches are waiting. It adds a reprint of that label to the back of the queue, and changes no label and no other batch, though an old batch may be forgotten. Which refusal it gives is only tested.
+- A reprint's good label has just the dots that its original had, even once that's forgotten.
+- No `TEMPLATE`, `PRINT` or `REPRINT` is accepted if its template has another field in a barcode's area.
 - An accepted `CANCEL` cancels the batch that it names, and nothing else cancels one.
 - `OPEN`, `JAM` and `RUNOUT` take effect when they're saved, and only the right command clears each. The stock changes only by a `LOAD` with the head open, or by running out.
 - A label is good only once all of its rows have been fed. A request prints rows only on a label that it spoils.
@@ -173,7 +198,7 @@ Checked as it runs: the named rules in src/safeguards.stet, before each change i
 Only tested:
 - The shapes of the glyphs, and of Code 39's and Code 128's symbols. The barcodes are read back by the tests' own decoders, and haven't met a real scanner.
 - That the printer's table of GS1 identifiers, and the characters that it allows in each code, are the ones above.
-- That data from before there was Code 128 still opens, and prints the same dots.
+- That data from before there were Code 128 and reprints still opens, and prints the same dots.
 - Parsing requests and templates, handing them to the proved code, writing replies, and that a valid request is accepted.
 - How much of a roll is left, the count of spoiled labels, and which old batches are forgotten.
 - The speed, and how far the paper has moved when a fault or a cancellation comes, also while a step is being saved.
