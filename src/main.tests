@@ -1106,6 +1106,20 @@ test "clients that reprint at once each get their own label, as far as the queue
   })
 }
 
+// Its runs are short, so it tries many more orders than the one above.
+test "a reprint that races its original's cancellation keeps the original's position" {
+  with_server(() => {
+    expect send("TEMPLATE t 9 9\nEND\nOPEN\nLOAD 9 9 2\nCLOSE\nPRINT t 3").ends_with("OK 1")
+    replies = simulate(
+      only: [],
+      () => tasks.all(() => send("REPRINT 1 2"), () => send_on("operator", "CANCEL 1")),
+    )
+    expect replies == ("OK 2", "OK")
+    expect send("OPEN\nLOAD 9 9 2\nCLOSE") == "OK\nOK\nOK"
+    expect send("LABELS 2") == "OK 1\n1 good position=2 serial=none"
+  })
+}
+
 test "whatever fails, a confirmed reprint gives one good label, and leaves its original alone" {
   with_server(() => {
     print_docks()
