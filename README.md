@@ -161,27 +161,30 @@ Other bad data is `ERR fit`, as in `ERR fit field 1: under (01), the right check
 The mix of identifiers isn't checked, since a label may spread them over several barcodes. So 02 is accepted without 37, for example.
 
 ## What's proved, and what's tested
-The proofs assume that the store library works as it says, and that only this printer has written the data folder. They start from a request that has been parsed, and end at what's saved or at a label's dots.
+The proofs assume that the store library works as it says, and that only this printer has written the data folder. They start from a request that has been parsed, and end at what's saved or at a label's dots. They don't cover running out of disk or memory, which can make the printer refuse a request or drop a connection. They also take data from an earlier version to be sound.
 
 Proved for every change to the printer (src/safeguards.stet and src/invariants.stet):
 - No two good labels that the printer holds have the same serial number from one counter. Each takes its counter's next number, and nothing else moves a counter, so none is skipped or used again.
 - A counter always has enough numbers for all of its waiting batches.
 - A label gains a row or comes out good only if the head is closed, there's no jam, and the stock is the size that its batch needs. A half-printed label doesn't outlast a fault, and a spoiled one has at least one row, but fewer than the stock has.
-- A batch's stock, its counter and its copy of the template are those of the template when it was accepted. A reprint takes its stock, template, values and position from a good label with no serial number, and is for one label. None of those is ever edited, and nor are a batch's values, its quantity or a label's record.
+- A batch takes its fields, its stock and its counter from the template as it was when the batch was accepted.
+- A reprint is for one label. It takes its template, values, stock and position from a good label with no serial number.
+- Nothing that a batch was accepted with is ever changed, and nor is a label that has come out.
 - A batch counts its good labels and no others.
 - The queue has just the batches that are owed labels, in the order that they were accepted. A batch isn't forgotten until it has ended, and it keeps its labels until it's forgotten.
 - Every label of an accepted batch fits and has valid GS1 data, whatever its position and serial number, and so whichever other batches are canceled.
 
 Proved of what the printer does (src/guarantees.stet):
 - An accepted `PRINT` queues a batch with the template, quantity and values that were asked for. An accepted `COUNTER` or `TEMPLATE` stores what was sent.
-- A `REPRINT` is accepted just if its label is there, is good, has no serial number and has clear barcodes, and fewer than 100 batches are waiting. It adds a reprint of that label to the back of the queue, and changes no label and no other batch, though an old batch may be forgotten. Which refusal it gives is only tested.
+- A `REPRINT` is refused if its label is missing or spoiled, has a serial number or has another field in a barcode's area, or if 100 batches are waiting. Otherwise it's accepted. Which refusal it gives is only tested.
+- An accepted `REPRINT` joins the back of the queue. It changes no label and no other batch, though an old batch may be forgotten.
 - A reprint's good label has just the dots that its original had, even once that's forgotten.
 - No `TEMPLATE`, `PRINT` or `REPRINT` is accepted if its template has another field in a barcode's area.
 - An accepted `CANCEL` cancels the batch that it names, and nothing else cancels one.
 - `OPEN`, `JAM` and `RUNOUT` take effect when they're saved, and only the right command clears each. The stock changes only by a `LOAD` with the head open, or by running out.
 - A label is good only once all of its rows have been fed. A request prints rows only on a label that it spoils.
-- Given how far the paper has moved since its saved step, a fault or a `CANCEL` of the printing batch spoils the label at just that row, short of its last, and uses up a label of the roll. With no whole row it spoils nothing, and nor does any other request. Movement from before one stop prints nothing at a later one.
-- With the right paper, feeding it prints those rows for the first batch, or finishes a good label. That the motor keeps feeding, so that a batch runs to its end, is only tested.
+- A fault or a `CANCEL` of the printing batch spoils the label at the row that the motor reports, always short of its last, and uses up a label of the roll. If no whole row has printed, it spoils nothing. No other request spoils a label, and paper that moved before one stop isn't counted again at the next.
+- With the right paper and no fault, the rows that the motor feeds go on the first batch's label, and its last row makes it good. That the motor keeps feeding, so that a batch runs to its end, is only tested.
 - Any label that the printer holds can be laid out and drawn without a panic. It shows its batch's template and values, with its own position and serial number.
 
 Proved of the layout (src/layout.stet):
@@ -190,7 +193,7 @@ Proved of the layout (src/layout.stet):
 - Each `{%}` is the check digit of the digits before it on that label.
 - Code 128's symbols read back as just the filled text, with the right check symbol, and no barcode in sets B and C holds it in fewer.
 - GS1-128's symbols read back as FNC1 and then just the template's elements, with their separators, in at most 48 characters. Each element's data has the size and format that the table of identifiers gives it, with the right check digit or a real date.
-- An overlap is reported just if another field shares a dot with a barcode's area. With none, the only ink in that area is the barcode's.
+- An overlap is reported if another field shares a dot with a barcode's area, and not otherwise. With no overlap, the only ink in that area is the barcode's.
 - A dot is black just where a glyph, a bar or a box has one, once that's scaled, aligned and turned. No mark is clipped or leaves its field's area. A spoiled label has just its first rows.
 
 Checked as it runs: the named rules in src/safeguards.stet, before each change is saved, and that a counter never goes past its last number.
@@ -199,10 +202,13 @@ Only tested:
 - The shapes of the glyphs, and of Code 39's and Code 128's symbols. The barcodes are read back by the tests' own decoders, and haven't met a real scanner.
 - That the printer's table of GS1 identifiers, and the characters that it allows in each code, are the ones above.
 - That data from before there were Code 128 and reprints still opens, and prints the same dots.
-- Parsing requests and templates, handing them to the proved code, writing replies, and that a valid request is accepted.
+- Parsing requests and templates, handing them to the proved code, and writing replies.
+- That a valid request is accepted, apart from `REPRINT` and the faults.
+- That `DELETE` removes just the template that it names, and that a template otherwise stays until it's replaced.
 - How much of a roll is left, the count of spoiled labels, and which old batches are forgotten.
-- The speed, and how far the paper has moved when a fault or a cancellation comes, also while a step is being saved.
-- That a job runs after its sender hangs up. That relies on the system's keeping what arrived before a reset, as Linux does.
+- The speed, and that the motor reports the right row at a fault or a cancellation.
+- Where a label stops if a fault or a cancellation comes just as its progress is being saved.
+- That a job runs after its sender hangs up. That relies on the system's keeping what arrived before a reset, as Linux does. If memory is short, a job can stop at a `LABEL`, whether or not its sender is still there (see REVIEWS.md).
 - When `STATUS` says `stalled`.
 - That what's confirmed survives a crash.
 - That costly requests don't keep other clients from polling or working the head.
