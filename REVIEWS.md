@@ -1,5 +1,44 @@
 # Reviews
 
+## 2027-01-07, second review, at 5edb265
+One bug, which prints the wrong label without warning. The code hasn't changed since the review below, so that one's bug and questions still stand.
+
+### Bug: a sender's next job overtakes the one that it has just sent
+**Input.** Start the printer with its defaults, and load a 100x9 roll. One program connects, writes this job in one go, and closes without reading:
+
+    TEMPLATE t 100 9
+    TEXT 0 0 100 9 FRAGILE
+    END
+    PRINT t 1
+
+Once it has closed, it connects again and sends the same job with `HEAVY` in place of `FRAGILE`.
+
+**Right answer.** A label that says `FRAGILE`, and then one that says `HEAVY`. The whole first job had reached the printer before the second connection was opened. Rule 7 says that requests run "in order, even if I've hung up", and rule 5 that a label shows the template as it was when I asked for it. README.md lets you close without reading after such a job, and doesn't limit the order to one connection.
+
+**What it did.** Both labels said `HEAVY` and were listed as good, in 20 of 20 runs. Nothing was logged. These pairs of jobs went wrong too, in 20 of 20 runs each:
+- **A batch is lost.** The first job is `COUNTER c 001` and a new template `t` that uses it, and the second is `PRINT t 1`. No batch was queued, and the sender can't know.
+- **Jobs are shuffled.** With a stored template, the first job has three `PRINT`s, with `v=A1` to `v=A3`, and the second has `v=B1` to `v=B3`. They printed as A1 B1 A2 B2, and then the last two.
+- **From a shell.** The files `FRAGILE` and `HEAVY` hold the two jobs above, each with 20 lines of `PRINT t 1`, and bash sends them by `for f in FRAGILE HEAVY; do cat $f > /dev/tcp/127.0.0.1/9100; done`. Only 2 to 4 of the first job's 20 labels said `FRAGILE`. This one ran at `--speed 1000000`.
+
+It needs the second job to arrive while the first is still running. Here a change took about 0.15 ms to save, and jobs of 50 `PRINT`s went wrong in all 10 runs with a pause of 5 ms between them, and in none with 100 ms. All went well with both jobs on one connection, with a sender that read its replies before closing, and with one request on each connection.
+
+### For the owner to decide
+1. **Should a job go on after a refusal that its sender will never read?** An earlier ticket says so, but it can print a wrong label or lose some, and nothing is logged. Both jobs were closed unread.
+   - A job replaced template `t` with one that says `Müller`, and then had `PRINT t 1`. The template was refused, and a good label came out with the old template's text.
+   - A job of 150 lines of `PRINT t 1 v=N`, for 100x400 labels, gave 100 batches. It has only 2,290 bytes, well within README.md's 32 KB, but the queue was full.
+2. **Should `{%}` be refused, or skip the spaces, when a number is written in groups?** With a counter at 000000008, the text `(00) 0 0614141 {#s}{%}` ends in 6, while the bars of `(00)00614141{#s}{%}` on the same label end in 1. That follows the rule about an unbroken run of digits. But SSCCs are often spaced like that under their bars, and the printed one is then invalid, with no warning.
+3. **Should old batches be forgotten when memory is short?** README.md says that running out can make the printer refuse a request, but it can also stop it for good, since no command removes an ended batch. With `STET_MEMORY=64M`, I printed one label at a time from a template of 100 lines like `TEXT 0 10 800 9 "Item {i1} qty {q1} of {#}"`. After 813 batches, `PRINT` got `ERR down`. Waiting and five restarts made room for only six more, and accepted batches stayed `stalled` until a restart. `DELETE` made a little room, and 128 MB cured it. With templates of 16 KB, the refusals began at batch 490 with 256 MB, and at 982 with 512 MB.
+
+### What I tried
+Apart from the above, all of this went as the documents say.
+- A shutdown in the middle of jobs of up to 1,500 changes, whose senders had closed, reset, half closed or stayed. Every request ran.
+- One-request jobs that were closed unread: 9,000 in a burst, 3,000 with only 256 file descriptors, 200 while the process was paused, and about 1,100 during each of three costly crowds. None was lost.
+- Data from four earlier versions, back to the first, each killed or shut down with batches waiting. Old labels and their reprints were the same dot for dot, and the serial numbers went on. Each old version refuses to start on the new data.
+- 250,000 labels in as little as 32 MB, and a slow fetch of a label whose batch was forgotten meanwhile.
+- The paper's speed under floods of requests, and a jam that's read after the process was paused for 4 s.
+- 2,770 randomly quoted values, read back from the dots and compared with bash. They differed only where bash gives `$` another meaning, as in `$x` and `$"…"`.
+- First lines that resemble HTTP, a byte order mark, the replies that come before `too_long` and `unknown`, bad options, and a data folder that holds other files.
+
 ## 2027-01-07, at 020370a
 One bug, which shows only when memory is limited. I found none in what's printed, counted or reprinted.
 
