@@ -1006,6 +1006,70 @@ fn quantities() -> List<Int> {
   send("BATCHES").lines()[1..].map(it => number_in(it, "quantity"))
 }
 
+// ## The order of jobs
+
+fn with_small_roll(scenario: fn()) {
+  with_default_server(() => {
+    expect send("OPEN\nLOAD 100 9 1000\nCLOSE") == "OK\nOK\nOK"
+    scenario()
+  })
+}
+
+fn text_template(name: Str, text: Str) -> Text {
+  "TEMPLATE {name} 100 9\nTEXT 0 0 100 9 {text}\nEND\n"
+}
+
+// Reads the first label of a batch, whose template is one of `text_template`.
+fn text_of(batch: Int) -> Text {
+  rows = good_rows(batch, 1)
+  text = List.filled_by(16, column => {
+    var found: u8 = '?'
+    for character in u8(' ')..='~' {
+      is_same = List
+        .filled_by(45, i => (i % 5, i / 5))
+        .all(((x, y)) => (rows[y][6 * column + x] == '#') == font.is_inked(character, x, y))
+      if is_same { found = character }
+    }
+
+    found
+  })
+
+  copy text.utf8_lossy().trim_end()
+}
+
+// Each job has a connection of its own, which is closed unread before the next is opened.
+fn send_jobs(jobs: [Text]) {
+  scenarios.main_host().pause(500ms)
+  for job in jobs {
+    expect write_bytes("sender", job, 10ms).bytes().is_empty()
+    scenarios.close("sender")
+  }
+
+  wait(3s)
+}
+
+test "a job's labels don't get the next job's template" {
+  with_small_roll(() => {
+    count = each(1, 20)
+    prints = "PRINT t 1\n".repeat(count)
+    send_jobs([text_template("t", "FRAGILE") + prints, text_template("t", "HEAVY") + prints])
+    expect List.filled_by(2 * count, i => text_of(i + 1))
+      == List<Text>.filled_by(2 * count, i => if i < count { "FRAGILE" } else { "HEAVY" })
+  })
+}
+
+test "a job can print the last job's template, and batches keep their jobs' order" {
+  with_small_roll(() => {
+    send_jobs(["COUNTER c 001\n{text_template("t", `{#c}`)}", "PRINT t 1\n"])
+    expect send("LABELS 1") == "OK 1\n1 good position=1 serial=001"
+
+    expect send(text_template("v", `{n}`)) == "OK"
+    prints = List.filled_by(90, i => "PRINT v 1 n={i + 2}\n")
+    send_jobs(prints.chunks(3).map(job => job.join("")))
+    for batch in 2..=91 { expect text_of(batch) == "{batch}" }
+  })
+}
+
 // ## Many things at once
 
 // The serial numbers of the good labels, in the order that they came out.
