@@ -1070,6 +1070,61 @@ test "a job can print the last job's template, and batches keep their jobs' orde
   })
 }
 
+// These are the parts of a job, of which only `print` adds a batch.
+table Part | lines: Str {
+  print    | "PRINT t"
+  change   | "CLOSE"
+  template | "TEMPLATE u 9 9\nBOX 0 0 9 9\nEND"
+  refusal  | "DELETE nope"
+  mistake  | "LOAD"
+  query    | "BATCHES"
+  blank    | ""
+}
+
+// What a client that stays connected has sent, without reading a reply.
+table Bystander | input: Str {
+  idle          | ""
+  mid_line      | "CLOSE\nCLO"
+  mid_template  | "TEMPLATE w 9 9\nBOX 0 0 9 9\n"
+  fetching      | "LABEL 1 1\nLABEL 1 1\nCLOSE\n"
+}
+
+test "whatever jobs hold and whoever else is connected, they run promptly and in order" (
+  jobs: [[Part; 4]; 4],
+  bystanders: [Bystander; 2],
+) {
+  set_time_limit(120s)
+  with_default_server(() => {
+    expect send("TEMPLATE t 812 200\nEND\nOPEN\nLOAD 812 200 1\nCLOSE\nPRINT t 1").ends_with("OK 1")
+    wait(1s)
+    scenarios.main_host().pause(100ms)
+    for i, bystander in bystanders { _ = write_bytes("{i}", bystander.input, 10ms) }
+    wait(100ms)
+
+    var texts = List<Text>(), batches = 1
+    for job in jobs {
+      var text = ""
+      for part in job {
+        if part is :print { batches += 1 }
+        text.add(if part is :print { "{part.lines} {batches}\n" } else { "{part.lines}\n" })
+      }
+
+      texts.push(text)
+    }
+
+    send_jobs(texts)
+    expect quantities() == List.filled_by(batches, i => i + 1)
+  })
+}
+
+test "jobs keep their order, whichever task runs first" {
+  with_default_server(() => {
+    expect send("TEMPLATE t 9 9\nEND") == "OK"
+    simulate(only: [], () => send_jobs(["PRINT t 1\nPRINT t 2\n", "PRINT t 3\n", "PRINT t 4\n"]))
+    expect quantities() == [1, 2, 3, 4]
+  })
+}
+
 // ## Many things at once
 
 // The serial numbers of the good labels, in the order that they came out.

@@ -1,28 +1,12 @@
 #!/usr/bin/env python3
 """Checks that a crowd of costly requests doesn't keep anyone else from using the printer."""
-import os
-import tempfile
 import time
-from contextlib import contextmanager
 
-from printer import Client, most_bars, start_printer
+from printer import Client, most_bars, new_printer
 
 # In seconds. A reply takes milliseconds, and serving the costliest crowd takes far longer.
 PATIENCE = 5
 CROWD = 60
-
-
-@contextmanager
-def new_printer():
-    os.chdir(tempfile.mkdtemp(dir="."))
-    printer = start_printer()
-    try:
-        client = Client()
-        client.load(2400, 2400)
-        yield client
-    finally:
-        printer.kill()
-        printer.wait()
 
 
 # Each of these prepares one of the costliest requests, and returns it.
@@ -90,5 +74,5 @@ for prepare in [
     fetch_bars, fetch_boxes, fetch_text, print_text, print_code128, list_labels, list_templates,
 ]:
     print("a new client is answered during", prepare.__name__, flush=True)
-    with new_printer() as client:
+    with new_printer(2400, 2400) as client:
         check_newcomers(prepare(client))

@@ -5,16 +5,47 @@ The test runner sets PROGRAM and PORT, and starts each script in an empty folder
 import os
 import socket
 import subprocess
+import tempfile
 import time
+from contextlib import contextmanager
 
 PORT = int(os.environ["PORT"])
 
 
-def start_printer():
+def start_printer(**options):
+    """The options are Popen's."""
     command = [os.environ["PROGRAM"], "--listen", f"127.0.0.1:{PORT}", "--speed", "1000000"]
-    process = subprocess.Popen(command, stdout=subprocess.PIPE)
+    process = subprocess.Popen(command, stdout=subprocess.PIPE, **options)
     assert process.stdout.readline().startswith(b"listening on")
     return process
+
+
+@contextmanager
+def new_printer(width, height, **options):
+    """Starts a printer with no data and a roll of this stock, and yields a client of it."""
+    os.chdir(tempfile.mkdtemp(dir="."))
+    printer = start_printer(**options)
+    try:
+        client = Client()
+        client.load(width, height)
+        yield client
+    finally:
+        printer.kill()
+        printer.wait()
+
+
+def connect(job=""):
+    """Opens a connection, and writes a job on it in one go."""
+    sender = socket.create_connection(("127.0.0.1", PORT))
+    sender.sendall(job.encode())
+    return sender
+
+
+def wait_until(condition):
+    deadline = time.monotonic() + 60
+    while not condition():
+        assert time.monotonic() < deadline, "it didn't happen in a minute"
+        time.sleep(0.005)
 
 
 def most_bars(settings):
