@@ -17,6 +17,7 @@
 10. A reprint that comes out good matches its original, dot for dot.
 11. Reprinting never changes the original label, or its batch's counts.
 12. A reprint that's been accepted gives just one good label, through paper faults and restarts, unless I cancel it.
+13. Within README.md's limits, a job that I've sent and closed runs whole, and before my next one.
 
 ## Other rules
 - Batches print in the order they were accepted. One that needs other stock holds up those behind it, until the stock is loaded or it's canceled.
@@ -36,11 +37,12 @@
 - A box's line is drawn inside its area, and can be up to half of the shorter side, rounded up, which makes it solid.
 - A new printer has no roll. Paper can't jam while the head is open. A spoiled label uses up a label of the roll.
 - The paper's progress is saved in steps of a tenth of a second, or a row if that takes longer, and `row=` in `STATUS` shows the last of them. A restart isn't a fault: the label under the head goes on from that step.
-- A fault or a cancellation stops the paper as of when the printer reads it. Time that was spent on part of a row counts toward no label.
+- A fault or a cancellation stops the paper as of when the printer reads it, or when its turn comes if it's behind a closed job. Time that was spent on part of a row counts toward no label.
 - If the machine or its disk can't keep up with `--speed`, the paper slows down. Afterward it makes up at most a step and 10 ms.
 - While it's `stalled`, the paper doesn't move, and the printer tries again about once a second. A fault or a cancellation that does get saved then stops the label at its `row=`, and ends the stall.
 - A fetch waits its turn to be drawn, even behind costly ones. Printing and other requests don't wait for them.
 - Requests that are sent together run in order. A reply may wait for the later ones to be saved, but never for a label to be drawn.
+- If closed jobs come faster than they run, they may take half of the connections that are free. New clients then wait to be accepted, even for a read.
 - If a reply can't be written for a minute, the client counts as gone: the requests that have arrived run without replies, and the connection is reset.
 - A fetch that has to wait for memory may be refused as `busy` at once if its sender has closed, and that ends the job.
 - Blank lines are ignored. A connection is closed after five idle minutes.

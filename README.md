@@ -79,6 +79,12 @@ src/rejection.stet explains each `reason`. The printer closes the connection aft
 
 Every whole request that reaches the printer runs once, in order, even if you've hung up. A last line with no line feed doesn't run, and nor does a template with no `END`. You can close without reading after a job of up to 32 KB that's written in one go on the same machine. TCP itself may drop the end of other jobs. **The safe way to send any job** is to read the replies as you write, and to close only once you have the last one.
 
+**Jobs run in the order that you send them.** Once you've written a job of up to 32 KB in one go and closed it, its changes all run before any change from a connection that's opened afterward. These are the limits:
+- It holds only as far as the job's first `LABEL`. The changes after that still run, but a later job may overtake them.
+- Reads don't wait, so a `STATUS` or a `LABEL` on a new connection may come before an earlier job's changes.
+- A client that's idle, midway through a request or slow to read holds up nobody. So if you close only your sending side, your job keeps its place only while your replies can be written.
+- A shutdown gives the jobs that have arrived about three seconds in all.
+
 ## Reprinting a label
 `REPRINT` names a label as `LABEL` does, and prints it again, dot for dot. If batch 1's second label says "2 of 3", so does this one:
 
@@ -208,7 +214,7 @@ Only tested:
 - How much of a roll is left, the count of spoiled labels, and which old batches are forgotten.
 - The speed, and that the motor reports the right row at a fault or a cancellation.
 - Where a label stops if a fault or a cancellation comes just as its progress is being saved.
-- That a job runs after its sender hangs up. That relies on the system's keeping what arrived before a reset, as Linux does. If memory is short, a job can stop at a `LABEL`, whether or not its sender is still there (see REVIEWS.md).
+- That a job runs after its sender hangs up, and before the next one. That relies on the system's keeping what arrived before a reset, as Linux does. If memory is short, a job can stop at a `LABEL`, whether or not its sender is still there (see REVIEWS.md).
 - When `STATUS` says `stalled`.
 - That what's confirmed survives a crash.
 - That costly requests don't keep other clients from polling or working the head.

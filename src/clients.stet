@@ -3,36 +3,119 @@
 import net
 import tasks
 import server/listener { Connection, EndReason }
+import ./turns { Turn }
 
 const max_line_size = 4_096
 
-// A broken Connection refuses to read, so from then on the input is buffered in `leftover`.
-pub type Client { leftover: List<u8>? = none }
+// A closed job that's larger than this doesn't hold up later connections.
+const max_job_size = 32 * 1_024
 
-pub fn Client.new() -> Client { Client {} }
+const max_unsent_size = 64 * 1_024
+
+pub type Client {
+  pub turn: Turn,
+
+  // Replies are held back here, since a Connection doesn't say when a write has to wait.
+  unsent: List<u8> = [],
+
+  // A broken Connection refuses to read, so from then on the input is buffered here.
+  leftover: List<u8>? = none,
+}
+
+pub fn Client.new(connection: Connection) -> Client { Client { turn: Turn(connection.socket) } }
 
 pub fn Client.is_gone(self) -> Bool { @leftover is not none }
+
+// ## Reading
 
 // Returns the next whole line, without its ending.
 pub fn Client.read_line(edit self, edit connection: Connection) -> List<u8> {
   loop {
+    if @turn.has_newcomers() and not @has_closed_job(edit connection) { @turn.let_newcomers_pass() }
     if edit @leftover is some(input) { return read_leftover_line(connection.socket, edit input) }
-    return connection.read_line(max_line_size) catch :aborted {
+
+    {
+      // The "\r" of a line's ending doesn't count toward its size.
+      if connection.buffered().has('\n') or connection.buffered_size() > max_line_size + 1 {
+        return connection.read_line(max_line_size)
+      }
+
+      @flush(edit connection)
+      if not @is_gone() { connection.fill_buffer() }
+    } catch :aborted {
       @mark_gone(connection)
-      continue
     }
   }
 }
 
-pub fn Client.send(edit self, edit connection: Connection, bytes: [u8]) {
-  if not @is_gone() {
-    connection.send(bytes) catch :aborted { @mark_gone(connection) }
+// Reads ahead, to see whether the input ends within a job's size.
+fn Client.has_closed_job(edit self, edit connection: Connection) -> Bool {
+  while (@leftover?.size else connection.buffered_size()) <= max_job_size {
+    if Net.peek(connection.socket) is :quiet { return false }
+    if edit @leftover is some(input) {
+      if not read_leftover(connection.socket, edit input) { return true }
+    } else {
+      connection.fill_buffer() catch reason {
+        if reason is not :aborted { return true }
+        @mark_gone(connection)
+      }
+    }
   }
+
+  false
+}
+
+fn Client.mark_gone(edit self, connection: Connection) { @leftover = copy connection.buffered() }
+
+fn read_leftover_line(socket: net.Conn, edit input: List<u8>) -> List<u8> {
+  while tasks.yield_now() {
+    (first, rest) = input.cut('\n')
+    line = copy (first.strip_suffix("\r") else first)
+    if line.size > max_line_size { fail EndReason.too_long }
+    if rest is not none {
+      input.remove_range(0, first.size + 1)
+      return line
+    }
+
+    if not read_leftover(socket, edit input) { break }
+  }
+
+  fail EndReason.aborted
+}
+
+// It doesn't wait for more input, since the client may still be there, waiting for a lost reply.
+fn read_leftover(socket: net.Conn, edit input: List<u8>) -> Bool {
+  Net.read_some(socket, edit input, max_line_size) is not :ok(0) | :closed | :broken
+}
+
+// ## Writing
+
+// If more requests have arrived, the reply is held back, to go out with theirs.
+pub fn Client.send(edit self, edit connection: Connection, bytes: [u8]) {
+  if @is_gone() { return }
+  @unsent.extend(bytes)
+  if connection.buffered_size() == 0 or @unsent.size >= max_unsent_size { @flush(edit connection) }
 }
 
 pub fn Client.flush(edit self, edit connection: Connection) {
-  if not @is_gone() {
-    connection.flush() catch :aborted { @mark_gone(connection) }
+  unsent = replace(edit @unsent, [])
+  var rest = unsent[..]
+  while not rest.is_empty() and not @is_gone() {
+    match Net.write_some(connection.socket, rest) {
+      :sent(0) | :secured => return @send_slowly(edit connection, rest)
+      :sent(size) => rest = rest[size..]
+      :closed => @mark_gone(connection)
+    }
+  }
+}
+
+fn Client.send_slowly(edit self, edit connection: Connection, bytes: [u8]) {
+  _aside = @turn.step_aside(:blocked)
+  {
+    connection.send(bytes)
+    connection.flush()
+  } catch :aborted {
+    @mark_gone(connection)
   }
 }
 
@@ -44,23 +127,4 @@ pub fn Client.reserve_memory(edit self, edit connection: Connection, bytes: Int)
     if Net.peek(connection.socket) is not :broken { fail reason }
     @mark_gone(connection)
   }
-}
-
-fn Client.mark_gone(edit self, connection: Connection) { @leftover = copy connection.buffered() }
-
-// It doesn't wait for more input, since the client may still be there, waiting for a lost reply.
-fn read_leftover_line(socket: net.Conn, edit input: List<u8>) -> List<u8> {
-  while tasks.yield_now() {
-    (first, rest) = input.cut('\n')
-    line = copy (first.strip_suffix("\r") else first)
-    if line.size > max_line_size { fail EndReason.too_long }
-    if rest is not none {
-      input.remove_range(0, first.size + 1)
-      return line
-    }
-
-    if Net.read_some(socket, edit input, max_line_size) is :ok(0) | :closed | :broken { break }
-  }
-
-  fail EndReason.aborted
 }

@@ -3,13 +3,14 @@
 // A thermal label printer with a line-based protocol. README.md lists the commands.
 import cli
 import net
+import serving
 import system
-import tasks
 import server/listener
 import server/saved_state
 import ./motor { Drive, Motor, Speed }
 import ./state { database }
 import ./talk
+import ./turns { Senders, Turns }
 
 data Options is cli.Cli {
   listen: net.Address,  // where clients connect
@@ -18,16 +19,25 @@ data Options is cli.Cli {
 }
 
 fn run_listener(address: net.Address, speed: Speed) {
-  has_listened = listener.serve(
-    address.host,
-    address.port,
+  _serving = serving.begin()
+  socket = net.listen(address.host, address.port)
+  port = net.LocalPort.of_conn(socket) else panic("a TCP socket has a port")
+  max_connections = talk.options.effective_max_connections()
+  listener.serve_on(
+    socket,
     talk.options,
-    port => Console.line("listening on {address.line_with_port(port)}"),
+    () => {
+      turns.wait_for_room(max_connections)
+      Net.accept(socket)
+    },
     connection => talk.handle_connection(edit connection),
     talk.send_goodbye,
-    background: () => motor.run(speed),
+    background: () => {
+      // By now, SIGTERM starts a shutdown and doesn't just end the process.
+      Console.line("listening on {address.line_with_port(port)}")
+      motor.run(speed)
+    },
   )
-  if not has_listened { tasks.quit(1) }
 }
 
 // The exit code is 2 for a bad option, 3 if the data is in use, 4 if it's damaged, and 1 for any
@@ -37,7 +47,8 @@ fn main() {
   options = cli.read<Options>("label-printer")
   data: Path = options.data?.path() else "data"
   with saved_state.Store = database.open_in(data, saved_state.Options {}),
-      Motor = Drive(options.speed) {
+      Motor = Drive(options.speed),
+      Turns = Senders() {
     database.upkeep().run(() => run_listener(options.listen, options.speed))
   }
 }

@@ -25,10 +25,22 @@ pub const options: listener.Options = listener.Options {
 
   // Otherwise someone who connects to open the head waits behind everyone who's fetching a label.
   queues_new_callers: false,
+
+  // Otherwise jobs that were closed while they waited to be accepted pass for clients that gave up.
+  accept_queue_timeout: forever,
 }
 
 pub fn handle_connection(edit connection: listener.Connection) {
-  var client = Client()
+  var client = Client(connection)
+  answer_requests(edit client, edit connection) catch :too_long {
+    client.flush(edit connection)
+    fail listener.EndReason.too_long
+  }
+
+  client.flush(edit connection)
+}
+
+fn answer_requests(edit client: Client, edit connection: listener.Connection) {
   loop {
     connection.mark_idle()  // A shutdown doesn't wait for a connection that is between requests.
     line = client.read_line(edit connection)
@@ -64,7 +76,10 @@ fn respond(edit client: Client, edit connection: listener.Connection, request: R
       client.send(edit connection, "{reply}\n")
     }
     :fetch(key) => send_label(edit client, edit connection, key)
-    :command(command) => client.send(edit connection, "{run_command(command)}\n")
+    :command(command) => {
+      client.turn.wait()
+      client.send(edit connection, "{run_command(command)}\n")
+    }
   }
 }
 
@@ -81,6 +96,7 @@ fn run_command(command: Command) -> Text {
 }
 
 fn send_label(edit client: Client, edit connection: listener.Connection, key: LabelKey) {
+  _aside = client.turn.step_aside(:fetching)
   state = database.state()
   label = state.label(key)
   layout = state.lay_out(key.0, label)
