@@ -1125,6 +1125,51 @@ test "jobs keep their order, whichever task runs first" {
   })
 }
 
+// ## Refusals that nobody reads
+
+test "PRINT is refused until the connection stores the template that it failed to replace" {
+  with_small_roll(() => {
+    expect send(text_template("t", "OLD") + text_template("other", "OLD")) == "OK\nOK"
+    expect send(text_template("t", "Müller")) == "ERR fit field 1: the font has no U+00FC"
+    stale = "ERR stale this connection failed to replace template t"
+    expect send("PRINT t 1") == stale
+    expect send("PRINT other 1") == "OK 1"
+    expect send_on("second", "PRINT t 1") == "OK 2"
+    expect text_of(2) == "OLD"
+
+    expect send("{text_template("t", "NEW")}PRINT t 1") == "OK\nOK 3"
+    expect text_of(3) == "NEW"
+    expect send("TEMPLATE t 100\nEND").starts_with("ERR syntax")
+    expect send("PRINT t 1") == stale
+    expect send(text_template("u", "Müller")).starts_with("ERR fit")
+    expect send("PRINT u 1") == "ERR missing there's no template u"
+  })
+}
+
+// The command and the reason of each refusal that has been logged.
+fn logged_refusals(since: scenarios.Checkpoint) -> List<Text> {
+  since.log_lines().filter_map(line => {
+    words = (try line.cut_text("refused ").1).words().list()
+    "{words[0]} {words[1]}"
+  })
+}
+
+test "a job that's closed unread prints no old template, and its refusals are logged" {
+  with_small_roll(() => {
+    expect send(text_template("t", "OLD") + text_template("other", "OLD")) == "OK\nOK"
+    since = checkpoint()
+    send_jobs(["{text_template("t", "Müller")}PRINT t 1\n"])
+    expect send("BATCHES") == "OK 0"
+    expect logged_refusals(since) == ["TEMPLATE: fit", "PRINT: stale"]
+
+    expect send("OPEN") == "OK"
+    since_open = checkpoint()
+    send_jobs(["PRINT other 1\n".repeat(150)])
+    expect quantities().size == 100
+    expect logged_refusals(since_open) == List<Text>.filled(50, "PRINT: full")
+  })
+}
+
 // ## Many things at once
 
 // The serial numbers of the good labels, in the order that they came out.
