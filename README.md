@@ -85,6 +85,8 @@ Every whole request that reaches the printer runs once, in order, even if you've
 - A client that's idle, midway through a request or slow to read holds up nobody. So if you close only your sending side, your job keeps its place only while your replies can be written.
 - A shutdown gives the jobs that have arrived about three seconds in all.
 
+A job goes on after a refusal, and the log on standard error has a line for each refused change, such as `refused PRINT: full "too many batches are waiting"`. Once a `TEMPLATE` for a stored name is refused, `PRINT` of that name gives `ERR stale` on that connection, until that connection stores it. Other connections can still print the old template, and that includes your next job's.
+
 ## Reprinting a label
 `REPRINT` names a label as `LABEL` does, and prints it again, dot for dot. If batch 1's second label says "2 of 3", so does this one:
 
@@ -210,6 +212,7 @@ Only tested:
 - That data from before there were Code 128 and reprints still opens, and prints the same dots.
 - Parsing requests and templates, handing them to the proved code, and writing replies.
 - That a valid request is accepted, apart from `REPRINT` and the faults.
+- When `PRINT` gives `ERR stale`, and what's logged.
 - That `DELETE` removes just the template that it names, and that a template otherwise stays until it's replaced.
 - How much of a roll is left, the count of spoiled labels, and which old batches are forgotten.
 - The speed, and that the motor reports the right row at a fault or a cancellation.

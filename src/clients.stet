@@ -28,6 +28,11 @@ pub fn Client.is_gone(self) -> Bool { @leftover is not none }
 
 // ## Reading
 
+// The input that has been buffered, starting with the next line.
+pub fn Client.unread(self, connection: Connection) -> [u8] {
+  if @leftover is some(input) { input } else { connection.buffered() }
+}
+
 // Returns the next whole line, without its ending.
 pub fn Client.read_line(edit self, edit connection: Connection) -> List<u8> {
   loop {
@@ -50,7 +55,7 @@ pub fn Client.read_line(edit self, edit connection: Connection) -> List<u8> {
 
 // Reads ahead, to see whether the input ends within a job's size.
 fn Client.has_closed_job(edit self, edit connection: Connection) -> Bool {
-  while (@leftover?.size else connection.buffered_size()) <= max_job_size {
+  while @unread(connection).size <= max_job_size {
     if Net.peek(connection.socket) is :quiet { return false }
     if edit @leftover is some(input) {
       if not read_leftover(connection.socket, edit input) { return true }

@@ -6,6 +6,8 @@ import ./rejection { Rejection }
 import ./templates { Template }
 import ./words { Name, Settings, parse_extent, parse_name, parse_number }
 
+const quotes = ascii_set(`$'"`)
+
 pub type Request = query(Query) | fetch(LabelKey) | command(Command)
 
 // A request that only reads.
@@ -35,10 +37,28 @@ table usage(command: Str) -> Str? {
   else                                   => none
 }
 
-fn first_word(line: [u8]) -> Text { (line.words().first() else []).utf8_lossy() }
+const reads: List<Text> = ["STATUS", "COUNTERS", "TEMPLATES", "BATCHES", "BATCH", "LABELS", "LABEL"]
+
+pub fn first_word(line: [u8]) -> Text { (line.words().first() else []).utf8_lossy() }
 
 // Whether the request goes on to an END line. That's so even if this line has a mistake in it.
 pub fn has_body(line: [u8]) -> Bool { first_word(line) == "TEMPLATE" }
+
+// Whether the request is a Command, or would be but for a mistake.
+pub fn is_change(line: [u8]) -> Bool {
+  command = first_word(line)
+  usage(command) is not none and not reads.has(command)
+}
+
+// The template that a TEMPLATE line is for, even if the line can't be parsed.
+pub fn template_name(line: [u8]) -> Name? {
+  if not has_body(line) { return none }
+  parts = words.split(line) catch _ {
+    line.words().map(word => word.trim_chars(quotes).utf8_lossy())
+  }
+
+  Name.of(try parts.get(1))
+}
 
 pub fn parse(line: [u8], body: [List<u8>]) -> Request {
   // The first word is tested by itself, so that another protocol's line is unknown however it goes

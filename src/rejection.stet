@@ -5,6 +5,7 @@ pub type Reason =
   | syntax   // An argument is missing, malformed or out of range.
   | missing  // There's no such thing.
   | exists   // A counter already has that name.
+  | stale    // This connection's last try at replacing the template was refused.
   | values   // A batch's values aren't the ones that its template names.
   | fit      // A field can't be drawn whole.
   | head     // The print head has to be opened or closed first.

@@ -13,9 +13,11 @@ import ./protocol { Command, Request }
 import ./queries
 import ./rejection { Rejection }
 import ./state { database }
+import ./words { Name }
 
 const max_fields = 100
 const max_body_size = 16_384
+const too_long_detail = "the request is over the size limit"
 
 pub const options: listener.Options = listener.Options {
   idle_timeout: 5m,
@@ -30,34 +32,61 @@ pub const options: listener.Options = listener.Options {
   accept_queue_timeout: forever,
 }
 
+// The stored templates that a connection has failed to replace, and so mustn't print.
+type Stale = Set<Name>
+
 pub fn handle_connection(edit connection: listener.Connection) {
-  var client = Client(connection)
-  answer_requests(edit client, edit connection) catch :too_long {
-    client.flush(edit connection)
-    fail listener.EndReason.too_long
-  }
-
-  client.flush(edit connection)
-}
-
-fn answer_requests(edit client: Client, edit connection: listener.Connection) {
+  var client = Client(connection), stale = Stale()
   loop {
     connection.mark_idle()  // A shutdown doesn't wait for a connection that is between requests.
-    line = client.read_line(edit connection)
-    if line.trim().is_empty() { continue }
+    line = client.read_line(edit connection) catch :too_long {
+      end_too_long(edit client, edit connection, copy client.unread(connection))
+    }
 
-    body = if protocol.has_body(line) { read_body(edit client, edit connection) } else { [] }
-    respond(edit client, edit connection, protocol.parse(line, body)) catch Rejection(rejection) {
-      client.send(edit connection, "ERR {rejection.reason.name} {rejection.detail}\n")
+    if line.trim().is_empty() { continue }
+    body = read_body(edit client, edit connection, line) catch :too_long {
+      end_too_long(edit client, edit connection, line)
+    }
+
+    // Even a malformed change waits, since an earlier job may store the template that it names.
+    if protocol.is_change(line) { client.turn.wait() }
+
+    {
+      respond(edit client, edit connection, edit stale, protocol.parse(line, body))
+    } catch Rejection { reason, detail } {
+      log_refusal(line, reason.name, detail)
+      if protocol.template_name(line) is some(name) and database.state().templates.has(name) {
+        stale.add(name)
+      }
+
+      client.send(edit connection, "ERR {reason.name} {detail}\n")
 
       // The client may be speaking another protocol, so its later lines mustn't run as commands.
-      if rejection.reason is :unknown { return }
+      if reason is :unknown { return client.flush(edit connection) }
     }
   }
 }
 
-// Reads a template's fields, up to its END.
-fn read_body(edit client: Client, edit connection: listener.Connection) -> List<List<u8>> {
+// A job's sender may never read its replies.
+fn log_refusal(line: [u8], reason: Str, detail: Str) {
+  if protocol.is_change(line) {
+    Log.line("refused {protocol.first_word(line)}: {reason} {detail}")
+  }
+}
+
+fn end_too_long(edit client: Client, edit connection: listener.Connection, line: [u8]) -> never {
+  log_refusal(line, "too_long", too_long_detail)
+  client.flush(edit connection)
+  fail listener.EndReason.too_long
+}
+
+// Reads a template's fields, up to its END. Other requests have only their first line.
+fn read_body(
+  edit client: Client,
+  edit connection: listener.Connection,
+  first: [u8],
+) -> List<List<u8>> {
+  if not protocol.has_body(first) { return [] }
   var lines = List<List<u8>>(), size = 0
   loop {
     line = client.read_line(edit connection)
@@ -68,7 +97,12 @@ fn read_body(edit client: Client, edit connection: listener.Connection) -> List<
   }
 }
 
-fn respond(edit client: Client, edit connection: listener.Connection, request: Request) {
+fn respond(
+  edit client: Client,
+  edit connection: listener.Connection,
+  edit stale: Stale,
+  request: Request,
+) {
   match request {
     :query(_) | :fetch(_) if client.is_gone() => {}  // All that these do is reply.
     :query(query) => {
@@ -76,9 +110,12 @@ fn respond(edit client: Client, edit connection: listener.Connection, request: R
       client.send(edit connection, "{reply}\n")
     }
     :fetch(key) => send_label(edit client, edit connection, key)
+    :command(:print(name, _, _)) if stale.has(name) =>
+      fail Rejection(:stale, "this connection failed to replace template {name}")
     :command(command) => {
-      client.turn.wait()
-      client.send(edit connection, "{run_command(command)}\n")
+      reply = run_command(command)
+      if command is :save_template(name, _) { stale.swap_remove(name) }
+      client.send(edit connection, "{reply}\n")
     }
   }
 }
@@ -121,7 +158,7 @@ fn send_label(edit client: Client, edit connection: listener.Connection, key: La
 pub fn send_goodbye(socket: net.Conn, reason: listener.EndReason) {
   match reason {
     :full => _ = Net.write(socket, "ERR busy the printer has no room for this connection\n")
-    :too_long => _ = Net.write(socket, "ERR too_long the request is over the size limit\n")
+    :too_long => _ = Net.write(socket, "ERR too_long {too_long_detail}\n")
     :draining | :idle | :stopped(_) | :closed | :aborted => {}
   }
 }
