@@ -808,6 +808,42 @@ test "a carton that takes a canceled batch's serial number gets that number's ch
   })
 }
 
+const spaced = `the digits before {%} follow another digit with only spaces between`
+
+fn save_sscc(text: Str) {
+  bars = `BARS 54 20 704 250 "(00)00614141{#s}{%}" code=gs1 scale=4`
+  expect send("TEMPLATE t 812 400\n{bars}\nTEXT 0 280 812 40 '{text}' scale=4\nEND") == "OK"
+}
+
+test "an SSCC that's written in groups is refused, and uses no serial number" {
+  with_default_server(() => {
+    expect send("COUNTER s 000000008\nOPEN\nLOAD 812 400 9\nCLOSE") == "OK\nOK\nOK\nOK"
+    save_sscc(`(00) 0 0614141 {#s}{%}`)
+    expect send("PRINT t 1").starts_with("ERR fit field 2: {spaced}")
+    expect send("COUNTERS") == "OK 1\ns next=000000008 left=999999992"
+
+    save_sscc(`(00) 00614141{#s}{%}`)
+    expect send("PRINT t 1") == "OK 1"
+    wait(1s)
+    expect read_text(good_rows(1, 1)[280..], scale: 4) == "(00) 006141410000000081"
+  })
+}
+
+test "spaces in a value can't part a check digit's number, but any other character ends it" {
+  with_default_server(() => {
+    expect send("TEMPLATE t 100 19\nTEXT 0 0 100 19 \{n}\{%}\nEND\nOPEN\nLOAD 100 19 9\nCLOSE")
+      == "OK\nOK\nOK\nOK"
+    for value in ["77 12345", "77   12345"] {
+      expect send("PRINT t 1 n='{value}'").starts_with("ERR fit field 1: {spaced}")
+    }
+
+    for at, (value, top) in [("77-12345", 0), ("'Lot A 12345'", 0), (`$'77\n12345'`, 10)] {
+      expect send("PRINT t 1 n={value}") == "OK {at + 1}"
+      expect read_text(good_rows(at + 1, 1)[top..]).ends_with("123457")
+    }
+  })
+}
+
 // ## Reprints
 
 // Stores the template tag, and has batch 1 print three of it, as far as a roll of this size lasts.
@@ -1020,14 +1056,18 @@ fn text_template(name: Str, text: Str) -> Text {
 }
 
 // Reads the first label of a batch, whose template is one of `text_template`.
-fn text_of(batch: Int) -> Text {
-  rows = good_rows(batch, 1)
-  text = List.filled_by(16, column => {
+fn text_of(batch: Int) -> Text { read_text(good_rows(batch, 1)) }
+
+// Reads a line of text that starts at a label's left edge.
+fn read_text(rows: [Text], scale: Int = 1) -> Text {
+  dots = List.filled_by(45, i => (i % 5, i / 5))
+  text = List.filled_by(rows[0].size / (6 * scale), column => {
     var found: u8 = '?'
     for character in u8(' ')..='~' {
-      is_same = List
-        .filled_by(45, i => (i % 5, i / 5))
-        .all(((x, y)) => (rows[y][6 * column + x] == '#') == font.is_inked(character, x, y))
+      is_same = dots.all(((x, y)) => {
+        (rows[scale * y][scale * (6 * column + x)] == '#') == font.is_inked(character, x, y)
+      })
+
       if is_same { found = character }
     }
 
