@@ -4,6 +4,7 @@ import ./content { Filling }
 import ./geometry { Dot, Extent }
 import ./layout { Layout }
 import ./rejection { Rejection }
+import ./spacing
 import ./templates { Template }
 import ./words { Name, Settings }
 
@@ -79,6 +80,19 @@ pub spec fn Design.always_fits(self, digits: Int, last_position: Int) -> Bool {
         and filling.serial.size == digits
         and 1 <= filling.position <= last_position {
       layout.label_fits(@template, filling)
+    }
+  }
+}
+
+// Whether each of those labels has only check digits that cover a whole number.
+pub spec fn Design.always_checks_whole_numbers(self, digits: Int, last_position: Int) -> Bool {
+  opaque
+  every filling: Filling {
+    if identical(filling.values, @values)
+        and content.is_digits(filling.serial)
+        and filling.serial.size == digits
+        and 1 <= filling.position <= last_position {
+      spacing.has_whole_numbers(@template, filling)
     }
   }
 }

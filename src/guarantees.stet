@@ -38,6 +38,14 @@ pub fn prove_request(edit state: State, command: Command, travel: Travel?) -> Te
       and layout.has_clear_bars(design.template)
   }
 
+  // No label of an accepted PRINT has a check digit for only the last group of a spaced number.
+  claim if succeeds and command is :print(_, quantity, _) {
+    state.queue.last() is some(id)
+      and state.batches.row(id) is some(batch)
+      and state.designs.row(id) is some(design)
+      and design.always_checks_whole_numbers(state.serial_digits(batch.counter), quantity)
+  }
+
   // An accepted CANCEL cancels the batch that it names, and no other request cancels one.
   claim if succeeds and command is :cancel(id) { state.is_canceled(id) }
   claim every id: BatchId {
