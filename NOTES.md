@@ -18,7 +18,7 @@
 11. Reprinting never changes the original label, or its batch's counts.
 12. A reprint that's been accepted gives just one good label, through paper faults and restarts, unless I cancel it.
 13. Within README.md's limits, a job that I've sent and closed runs whole, and before my next one.
-14. No `PRINT` is accepted for a template that my connection has just failed to replace.
+14. No `PRINT` is accepted for a template that my connection has just failed to replace, or with a check digit for only the last group of a spaced number.
 
 ## Other rules
 - Batches print in the order they were accepted. One that needs other stock holds up those behind it, until the stock is loaded or it's canceled.
@@ -28,7 +28,7 @@
 - A template that was stored with such an overlap stays listed, and `PRINT` refuses it before looking at its values or its counter. Batches that were already accepted print as they were.
 - A serial number is taken when a good label comes out, so canceling a batch leaves no gap. A batch is refused if its counter couldn't cover both it and the batches that are waiting.
 - A template can use only one counter, in any number of fields, and that counter has to exist when the template is stored.
-- A field with no placeholders is checked when its template is stored, and the others at each `PRINT`. `{%}` is a placeholder, so `A{%}` is stored and then refused. Only the first field that doesn't fit is reported. `TEMPLATE` reports an overlap only if the fields pass their own checks.
+- A field with no placeholders is checked when its template is stored, and the others at each `PRINT`. `{%}` is a placeholder, so `A{%}` is stored and then refused. Only the first field that doesn't fit is reported. `TEMPLATE` reports an overlap only if the fields pass their own checks, and `PRINT` reports a spaced number only if they all fit.
 - A batch is refused whole if any of its labels is too wide or has bad data. If the field fits on the last label, the reply gives the first position where it doesn't.
 - Any refusal of a `TEMPLATE` makes a stored name stale, even `down` or `unsure`. It stays stale if it's then deleted, or stored by another connection. A name that wasn't stored at the time isn't stale. Only `syntax` comes before `stale`.
 - Refused reads and unknown commands aren't logged.

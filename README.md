@@ -123,6 +123,8 @@ The four numbers are the field's area, from the label's top left corner. `turn` 
   - `code=gs1` is GS1-128, which is Code 128 with the data described below.
 - **Placeholders** work in both. `{name}` is a value from `PRINT`, `{#name}` is a counter's serial number, and `{#}` is the label's position in its batch, from 1. `{%}` is the GS1 check digit of the unbroken run of digits just before it, once that's filled in, and is `ERR fit` if there's no digit there. Write `{{` or `}}` for a brace.
 
+The printer can't know whether spaces join two groups of digits or part two numbers. So `PRINT` gives `ERR fit` if the digits before a `{%}` follow another digit with only spaces between, once the field is filled in, as in `(00) 0 0614141 {#s}{%}`. Write the number unbroken, as in `(00) 00614141{#s}{%}`. **Any other character just ends the run,** so in `77-12345{%}`, or with a line feed for the dash, the check digit is that of 12345 alone. Batches that an earlier version accepted print as they were, and their labels can be reprinted.
+
 A barcode's area can't share a dot with the area of a text or another barcode, or with a box's line. That's `ERR fit`, naming both fields. Touching is fine, and so is a box around it. If an earlier version stored such a template, `PRINT` refuses it until you replace it, but its accepted batches still print. Their labels can't be reprinted.
 
 ## Cartons with SSCCs
@@ -188,6 +190,7 @@ Proved of what the printer does (src/guarantees.stet):
 - An accepted `REPRINT` joins the back of the queue. It changes no label and no other batch, though an old batch may be forgotten.
 - A reprint's good label has just the dots that its original had, even once that's forgotten.
 - No `TEMPLATE`, `PRINT` or `REPRINT` is accepted if its template has another field in a barcode's area.
+- No `PRINT` is accepted if, on any of its labels, the digits before a `{%}` follow another digit with only spaces between.
 - An accepted `CANCEL` cancels the batch that it names, and nothing else cancels one.
 - `OPEN`, `JAM` and `RUNOUT` take effect when they're saved, and only the right command clears each. The stock changes only by a `LOAD` with the head open, or by running out.
 - A label is good only once all of its rows have been fed. A request prints rows only on a label that it spoils.

@@ -105,14 +105,19 @@ pub proof fn earlier_labels_fit(design: Design, digits: Int, last_position: Int)
   }
 }
 
-// Fails unless every label of the batch can be drawn.
+// Fails unless every label of the batch can be drawn, and has no doubtful check digit.
 pub fn Design.check(self, serial: Str, quantity: Quantity) {
   claim if succeeds and content.is_digits(serial) { @always_fits(serial.size, quantity) }
+  claim if succeeds and content.is_digits(serial) {
+    @always_checks_whole_numbers(serial.size, quantity)
+  }
 
   names = @template.value_names()
   for name, _ in @values {
     if not names.has(name) { fail Rejection(:values, "the template has no value {name}") }
   }
 
-  layout.check_batch(@template, Filling { values: @values, serial, position: quantity })
+  last = Filling { values: @values, serial, position: quantity }
+  layout.check_batch(@template, last)
+  spacing.check_batch(@template, last)
 }
