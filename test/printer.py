@@ -12,8 +12,10 @@ from contextlib import contextmanager
 PORT = int(os.environ["PORT"])
 
 
-def start_printer(**options):
-    """The options are Popen's."""
+def start_printer(memory=None, **options):
+    """`memory` is a limit such as "64M", and the other options are Popen's."""
+    if memory:
+        options["env"] = {**os.environ, "STET_MEMORY": memory}
     command = [os.environ["PROGRAM"], "--listen", f"127.0.0.1:{PORT}", "--speed", "1000000"]
     process = subprocess.Popen(command, stdout=subprocess.PIPE, **options)
     assert process.stdout.readline().startswith(b"listening on")
