@@ -1,5 +1,7 @@
 #!/usr/bin/env python3
 """Checks that fetches that come together, with little memory, lose nothing of their jobs."""
+import random
+import socket
 import time
 from concurrent.futures import ThreadPoolExecutor
 
@@ -34,4 +36,44 @@ def check_ticket():
         wait_until(lambda: len(client.listing("COUNTERS")) == 110)
 
 
+def run_job(sender, size, kind):
+    if kind == "half-closed":
+        sender.shutdown(socket.SHUT_WR)
+    if kind in ["fast", "half-closed"]:
+        read_job(sender, size, 0)
+    elif kind == "slow":
+        read_job(sender, size, 0.01)
+    else:
+        time.sleep(0.2 if kind == "gives up" else 0)
+        sender.close()
+
+
+def check_crowd(memory, size, fields, count):
+    print("a crowd of", count, "fetches", size, "dots a side in", memory, flush=True)
+    kinds = random.Random(count).choices(["fast", "slow", "half-closed", "closed", "gives up"], k=count)
+    with new_printer(size, size, memory=memory) as client, ThreadPoolExecutor(count) as pool:
+        client.ask("\n".join([f"TEMPLATE t {size} {size}", *fields, "END"]))
+        client.ask("PRINT t 1" + (f" v='{'a ' * 2000}'" if "{v}" in fields[0] else ""))
+        client.wait_until_idle()
+        senders = [connect(f"LABEL 1 1\nCOUNTER j{n} 1\n") for n in range(count)]
+        jobs = [pool.submit(run_job, sender, size, kind) for sender, kind in zip(senders, kinds)]
+
+        # Someone who fetches nothing is never refused.
+        while not all(job.done() for job in jobs):
+            client.ask(f"TEMPLATE u {size} {size}\nEND")
+            client.ask("DELETE u")
+            time.sleep(0.01)
+        for job in jobs:
+            job.result()
+        wait_until(lambda: len(client.listing("COUNTERS")) == count)
+        assert client.ask("BATCH 1")[1] == "done"
+
+
 check_ticket()
+
+# The first has too little memory for even one such label.
+check_crowd("16M", 2400, ["BOX 0 0 2400 2400"], 20)
+check_crowd("64M", 2400, ["BOX 0 0 2400 2400"], 30)
+check_crowd("32M", 1000, ["BOX 0 0 1000 1000"], 150)
+check_crowd("32M", 500, ["TEXT 0 0 500 500 {v}"] * 100, 100)
+check_crowd("1G", 2400, ["BOX 0 0 2400 2400"], 200)
