@@ -47,6 +47,6 @@
 - Requests that are sent together run in order. A reply may wait for the later ones to be saved, but never for a label to be drawn.
 - If closed jobs come faster than they run, they may take half of the connections that are free. New clients then wait to be accepted, even for a read.
 - If a reply can't be written for a minute, the client counts as gone: the requests that have arrived run without replies, and the connection is reset.
-- A fetch that has to wait for memory may be refused as `busy` at once if its sender has closed, and that ends the job.
+- Labels that are being sent take up to a sixteenth of the memory limit, and those being drawn take another, unless one alone needs more. A fetch gets `missing` if its batch is forgotten while it waits.
 - Blank lines are ignored. A connection is closed after five idle minutes.
 - The limits are 2,400 dots a side, 10,000 labels a batch, 1,000,000 labels a roll, 18 digits a serial number, 100 waiting batches, 1,000 templates and 10,000 counters. A name has up to 64 letters, digits, `_` or `-`. A line has up to 4,096 bytes, and so does a field's text once it's filled in. A template has up to 100 fields in 16,384 bytes.

@@ -75,6 +75,8 @@ A request is a line of words, quoted as in a shell. A reply is `OK …` or `ERR 
 
 The printer keeps 1,000 batches and 100,000 labels. When a new batch or label would go past that, the oldest batch that has ended is forgotten with its labels, without notice, and even if nobody has fetched them. Its serial numbers stay used.
 
+A `LABEL` waits its turn for memory. It gets `ERR full` if other fetches leave it none for ten seconds, or if there's too little to draw it at all. The connection stays open, and the rest of the job runs.
+
 src/rejection.stet explains each `reason`. The printer closes the connection after three: `unknown`, `too_long` and `busy`. After `ERR unsure` or no reply, look at `BATCHES` before you send a `PRINT` or a `REPRINT` again, since one that's sent twice prints twice.
 
 Every whole request that reaches the printer runs once, in order, even if you've hung up. A last line with no line feed doesn't run, and nor does a template with no `END`. You can close without reading after a job of up to 32 KB that's written in one go on the same machine. TCP itself may drop the end of other jobs. **The safe way to send any job** is to read the replies as you write, and to close only once you have the last one.
@@ -220,7 +222,8 @@ Only tested:
 - How much of a roll is left, the count of spoiled labels, and which old batches are forgotten.
 - The speed, and that the motor reports the right row at a fault or a cancellation.
 - Where a label stops if a fault or a cancellation comes just as its progress is being saved.
-- That a job runs after its sender hangs up, and before the next one. That relies on the system's keeping what arrived before a reset, as Linux does. If memory is short, a job can stop at a `LABEL`, whether or not its sender is still there (see REVIEWS.md).
+- That a job runs after its sender hangs up, and before the next one. That relies on the system's keeping what arrived before a reset, as Linux does.
+- That a crowd of fetches stays within the memory, and that their jobs go on. Listings have no such limit, so a crowd that's slow to read long ones can still use it up and be disconnected.
 - When `STATUS` says `stalled`.
 - That what's confirmed survives a crash.
 - That costly requests don't keep other clients from polling or working the head.

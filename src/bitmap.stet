@@ -1,5 +1,6 @@
 // A label's dots, kept as the characters that clients are sent.
-import ./geometry { Dot, Extent, Rect }
+import arrays
+import ./geometry { Dot, Extent, Length, Rect }
 
 const black: u8 = '#'
 const white: u8 = '.'
@@ -44,6 +45,54 @@ pub fn Bitmap.erase_from(edit self, first_blank_row: Size) {
   }
 
   for y in first_blank_row..@rows.size { @rows[y].fill(white) }
+}
+
+// The same dots in an eighth of the memory, to keep while a client reads them.
+pub type Packed { width: Size, rows: List<List<u8>> }
+
+pub fn Bitmap.pack(self) -> Packed {
+  Packed {
+    width: @extent.width,
+    rows: @rows.map(row => row.chunks(8).map(dots => pack_byte(dots))),
+  }
+}
+
+fn pack_byte(dots: [u8]) -> u8 {
+  var bits: u8 = 0
+  for dot in reverse dots {
+    bits = (bits <<% 1) | if dot == black { 1 } else { 0 }
+  }
+
+  bits
+}
+
+const unpacked: List<[u8; 8]> = List.filled_by(
+  256,
+  bits => arrays.map([0, 1, 2, 3, 4, 5, 6, 7], at => if ((bits >> at) & 1) == 1 {
+    black
+  } else {
+    white
+  }),
+)
+
+// One row as it's sent, with its line feed.
+pub fn Packed.line(self, y: Size) -> List<u8> {
+  var line = List<u8>()
+  line.reserve(@width + 8)
+  for bits in @rows[y] { line.extend(unpacked[bits]) }
+  line.truncate(@width)
+  line.push('\n')
+  line
+}
+
+test "a packed row is sent as it was drawn" (dots: List<Bool>) {
+  width = Length.of(dots.size) else return
+  var bitmap = Bitmap(Extent { width, height: 2 })
+  for x, is_black in dots {
+    if is_black { bitmap.fill(Rect { x, y: 1, width: 1, height: 1 }) }
+  }
+
+  for y, row in bitmap.rows { expect bitmap.pack().line(y) == concat([row, "\n"]) }
 }
 
 test "ink adds up, and can be erased from a row on" {

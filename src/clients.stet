@@ -10,7 +10,7 @@ const max_line_size = 4_096
 // A closed job that's larger than this doesn't hold up later connections.
 const max_job_size = 32 * 1_024
 
-const max_unsent_size = 64 * 1_024
+pub const max_unsent_size = 64 * 1_024
 
 pub type Client {
   pub turn: Turn,
@@ -97,39 +97,34 @@ fn read_leftover(socket: net.Conn, edit input: List<u8>) -> Bool {
 
 // If more requests have arrived, the reply is held back, to go out with theirs.
 pub fn Client.send(edit self, edit connection: Connection, bytes: [u8]) {
-  if @is_gone() { return }
+  if @unsent.size + bytes.size > max_unsent_size { @flush(edit connection) }
+  if bytes.size > max_unsent_size { return @write(edit connection, bytes) }
   @unsent.extend(bytes)
-  if connection.buffered_size() == 0 or @unsent.size >= max_unsent_size { @flush(edit connection) }
+  if connection.buffered_size() == 0 { @flush(edit connection) }
 }
 
 pub fn Client.flush(edit self, edit connection: Connection) {
   unsent = replace(edit @unsent, [])
-  var rest = unsent[..]
+  @write(edit connection, unsent)
+}
+
+fn Client.write(edit self, edit connection: Connection, bytes: [u8]) {
+  var rest = bytes
   while not rest.is_empty() and not @is_gone() {
     match Net.write_some(connection.socket, rest) {
-      :sent(0) | :secured => return @send_slowly(edit connection, rest)
+      :sent(0) | :secured => return @write_slowly(edit connection, rest)
       :sent(size) => rest = rest[size..]
       :closed => @mark_gone(connection)
     }
   }
 }
 
-fn Client.send_slowly(edit self, edit connection: Connection, bytes: [u8]) {
+fn Client.write_slowly(edit self, edit connection: Connection, bytes: [u8]) {
   _aside = @turn.step_aside(:blocked)
   {
     connection.send(bytes)
     connection.flush()
   } catch :aborted {
-    @mark_gone(connection)
-  }
-}
-
-// Waits until there's memory for a large reply, or the client is gone.
-pub fn Client.reserve_memory(edit self, edit connection: Connection, bytes: Int) {
-  if @is_gone() { return }
-  connection.reserve_memory(bytes) catch reason {
-    // The listener reports a reset during this wait as `:full`, which would end the job.
-    if Net.peek(connection.socket) is not :broken { fail reason }
     @mark_gone(connection)
   }
 }

@@ -12,7 +12,7 @@ pub type Reason =
   | serials  // The counter has too few numbers left for the batch, or a reprint would repeat one.
   | spoiled  // The label is spoiled, so it can't be reprinted.
   | ended    // The batch is done or canceled already.
-  | full     // One of the printer's quotas is used up.
+  | full     // One of the printer's quotas is used up, or there's no memory for a fetch.
   | down     // The change couldn't be saved, and had no effect.
   | unsure   // The change may or may not have been saved.
 

@@ -1,13 +1,12 @@
 // Handles one connection. A write gets its reply only once it's on disk, and a read sees only
 // what's on disk.
-import cores
 import error
 import net
 import server/listener
 import server/rules
-import ./batches { LabelKey }
 import ./clients { Client }
 import ./commands
+import ./fetching
 import ./motor { Motor }
 import ./protocol { Command, Request }
 import ./queries
@@ -109,7 +108,7 @@ fn respond(
       reply = queries.run(database.state(), query, Motor.stalled_work())
       client.send(edit connection, "{reply}\n")
     }
-    :fetch(key) => send_label(edit client, edit connection, key)
+    :fetch(key) => fetching.send_label(edit client, edit connection, key)
     :command(:print(name, _, _)) if stale.has(name) =>
       fail Rejection(:stale, "this connection failed to replace template {name}")
     :command(command) => {
@@ -129,28 +128,6 @@ fn run_command(command: Command) -> Text {
     Log.line("can't save a change: {failure}")
     if failure.had_no_effect() { fail Rejection(:down, "the change couldn't be saved") }
     fail Rejection(:unsure, "the change may or may not have been saved")
-  }
-}
-
-fn send_label(edit client: Client, edit connection: listener.Connection, key: LabelKey) {
-  _aside = client.turn.step_aside(:fetching)
-  state = database.state()
-  label = state.label(key)
-  layout = state.lay_out(key.0, label)
-  extent = layout.extent
-  heading = "OK {extent.height} size={extent.describe()} {queries.describe_label(state, label)}\n"
-
-  // A large, crowded label takes long enough to draw that it would hold up the paper, and any
-  // replies that `send` has held back.
-  client.flush(edit connection)
-  client.reserve_memory(edit connection, extent.width * extent.height)
-  if client.is_gone() { return }
-  dots = cores.compute(() => Frozen.of(label.draw(layout))) else fail listener.EndReason.full
-
-  client.send(edit connection, heading)
-  for row in dots.rows {
-    client.send(edit connection, row)
-    client.send(edit connection, "\n")
   }
 }
 

@@ -66,12 +66,26 @@ def check_crowd(memory, size, fields, count):
         for job in jobs:
             job.result()
         wait_until(lambda: len(client.listing("COUNTERS")) == count)
-        assert client.ask("BATCH 1")[1] == "done"
+        assert read_job(connect("LABEL 1 1\nCOUNTER last 1\n"), size, 0)
+
+
+def check_refusals():
+    """A fetch is refused if others won't read theirs, or if templates have taken the memory."""
+    with new_printer(2400, 2400, memory="16M") as client:
+        fetch = client.print_largest(["BOX 0 0 2400 2400"])
+        with connect(f"{fetch}\n" * 5) as stuck:
+            stuck.recv(1)
+            assert not read_job(connect(f"{fetch}\nCOUNTER a 1\n"), 2400, 0)
+        assert read_job(connect(f"{fetch}\nCOUNTER b 1\n"), 2400, 0)
+
+        fields = "TEXT 0 0 9 9 {a}.{b}.{c}.\n" * 100
+        for number in range(140):
+            client.ask(f"TEMPLATE t{number} 9 9\n{fields}END")
+        assert not read_job(connect(f"{fetch}\nCOUNTER c 1\n"), 2400, 0)
 
 
 check_ticket()
-
-# The first has too little memory for even one such label.
+check_refusals()
 check_crowd("16M", 2400, ["BOX 0 0 2400 2400"], 20)
 check_crowd("64M", 2400, ["BOX 0 0 2400 2400"], 30)
 check_crowd("32M", 1000, ["BOX 0 0 1000 1000"], 150)
