@@ -1,5 +1,6 @@
 #!/usr/bin/env python3
 """Checks that ended batches make room for new ones when memory is short, and only then."""
+import random
 import shutil
 from contextlib import contextmanager
 
@@ -56,4 +57,72 @@ def check_ticket():
         assert kept_batches(client) == list(range(501, 1501))
 
 
+def check_any_history(memory, seed):
+    """Prints runs of batches of very different sizes, while templates and counters are added."""
+    print("drawn history", seed, "in", memory, flush=True)
+    rng = random.Random(seed)
+    with running(memory) as client:
+        client.load(99, 9)
+        client.ask("COUNTER n 0000000")
+        serial = 0
+        runs = [(0, 0, 300, 1), (0, 0, 1, 3000), (10, 99, 100, 1), (1300, 3, 40, 2)] * 3
+        rng.shuffle(runs)
+        for run, (pieces, fields, count, quantity) in enumerate(runs):
+            blanks = f"TEXT 0 0 9 9 {'{v}' * pieces}\n" * fields
+            client.ask(f"TEMPLATE t{run} 99 9\nTEXT 0 0 99 9 {{#n}}{{v}}\n{blanks}END")
+            client.ask(f"COUNTER c{run} 1")
+            for _ in range(count):
+                [batch] = client.ask(f"PRINT t{run} {quantity} v=")
+                if rng.random() < 0.2:
+                    wait_for_paper(client)
+            wait_for_paper(client)
+
+            serial += count * quantity
+            last = f"{quantity} good position={quantity} serial={serial - 1:07}"
+            assert client.listing(f"LABELS {batch}")[-1] == last
+            kept = kept_batches(client)
+            assert kept == list(range(kept[0], int(batch) + 1)), kept
+
+
+def check_full_start():
+    """Starts with more than it would have kept, as an earlier version may have left it."""
+    with running(None) as client:
+        for _ in range(82):
+            for _ in range(10):
+                client.ask(PRINT_ITEMS)
+            wait_for_paper(client)
+        client.ask("OPEN")
+        client.ask(PRINT_ITEMS)
+    with running("64M", is_new=False) as client:
+        client.ask("CLOSE")
+        wait_for_paper(client)
+        print_items(client, [822])
+        assert len(kept_batches(client)) > 500
+
+
+def check_full_queue():
+    """Waiting batches take all the memory that there is, and none has ended."""
+    with running("32M") as client:
+        client.ask("COUNTER n 00000")
+        blanks = f"TEXT 0 0 9 9 {'{v}' * 45}\n" * 99
+        client.ask(f"TEMPLATE t 99 9\nTEXT 0 0 99 9 {{#n}}\n{blanks}END")
+        client.load(99, 10)
+        accepted = 0
+        while True:
+            client.send("PRINT t 200 v=")
+            reply = client.stream.readline()
+            if not reply.startswith("OK"):
+                break
+            accepted += 1
+        assert reply.startswith("ERR down"), reply
+
+        client.load(99, 9)
+        wait_for_paper(client)
+        assert client.listing("COUNTERS")[0].startswith(f"n next={200 * accepted:05} ")
+
+
 check_ticket()
+check_any_history("32M", 1)
+check_any_history("48M", 2)
+check_full_start()
+check_full_queue()
