@@ -21,7 +21,8 @@ FILLERS = [
     "PRINT nope 1\n",
     "PRINT ship\n",
     "OPEN\n",
-    "TEMPLATE ship 50 50\nPRINT ship 1 to=X\nEND\n",
+    "TEMPLATE spare 50 50\nPRINT ship 1 to=X\nEND\n",
+    f"TEMPLATE ship 50 50\nPRINT ship 1 to=X\nEND\nPRINT ship 1 to=X\nTEMPLATE ship 812 200\n{FIELDS}\nEND\n",
     "DELETE ship\nTEMPLATE ship 812 200\n" + FIELDS.ljust(2000) + "\nEND\n",
 ]
 
