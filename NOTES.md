@@ -1,8 +1,7 @@
 # Notes
 
 ## Open questions
-- Should a label with a serial number be reprinted? The ticket asks for any good label, dot for dot, but that would put one serial number on two good labels, against rule 1. So it's refused, as `ERR serials`. To allow it, rule 1 would need an exception, or a way to void the original.
-- Should a label from before barcodes had to be clear be reprinted, if another field is in its barcode's area? A reprint is a newly accepted batch, so rule 8 covers it, and it's refused as `ERR fit`. The test is `PRINT`'s, which goes by the fields' areas, even where they're blank.
+None.
 
 ## Rules that must always hold
 1. Whatever goes wrong with the paper, each serial number is on exactly one good label, with its own check digit. None is repeated, and none is skipped.
@@ -19,6 +18,7 @@
 12. A reprint that's been accepted gives just one good label, through paper faults and restarts, unless I cancel it.
 13. Within README.md's limits, a job that I've sent and closed runs whole, and before my next one.
 14. No `PRINT` is accepted for a template that my connection has just failed to replace, or with a check digit for only the last group of a spaced number.
+15. However many batches have ended, an accepted batch prints in full, and no serial number is used again.
 
 ## Other rules
 - Batches print in the order they were accepted. One that needs other stock holds up those behind it, until the stock is loaded or it's canceled.

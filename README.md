@@ -75,6 +75,10 @@ A request is a line of words, quoted as in a shell. A reply is `OK …` or `ERR 
 
 The printer keeps 1,000 batches and 100,000 labels. When a new batch or label would go past that, the oldest batch that has ended is forgotten with its labels, without notice, and even if nobody has fetched them. Its serial numbers stay used.
 
+**Batches are forgotten sooner if memory is short.** That's when the printer's data takes over 60% of its limit, which is `STET_MEMORY`, as in `STET_MEMORY=64M`, or else the container's or the machine's. Below 64 MB it's somewhat less. Before each change and each step of the paper, ended batches are then forgotten, oldest first, until it's back under that. So 64 MB keeps about 600 batches of a template with 100 fields. Templates, counters and waiting batches are never forgotten. If those alone take that much, a batch is kept only until the next change or step, and at 75% a change that adds more gets `ERR down`.
+
+**Leave the data folder alone.** If someone cuts its files or swaps it for another, the printer may lose batches and repeat serial numbers.
+
 A `LABEL` waits its turn for memory. It gets `ERR full` if other fetches leave it none for ten seconds, or if there's too little to draw it at all. The connection stays open, and the rest of the job runs.
 
 src/rejection.stet explains each `reason`. The printer closes the connection after three: `unknown`, `too_long` and `busy`. After `ERR unsure` or no reply, look at `BATCHES` before you send a `PRINT` or a `REPRINT` again, since one that's sent twice prints twice.
@@ -219,7 +223,7 @@ Only tested:
 - That a valid request is accepted, apart from `REPRINT` and the faults.
 - When `PRINT` gives `ERR stale`, and what's logged.
 - That `DELETE` removes just the template that it names, and that a template otherwise stays until it's replaced.
-- How much of a roll is left, the count of spoiled labels, and which old batches are forgotten.
+- How much of a roll is left, the count of spoiled labels, which old batches are forgotten, and that printing goes on when memory is short.
 - The speed, and that the motor reports the right row at a fault or a cancellation.
 - Where a label stops if a fault or a cancellation comes just as its progress is being saved.
 - That a job runs after its sender hangs up, and before the next one. That relies on the system's keeping what arrived before a reset, as Linux does.

@@ -1,6 +1,7 @@
 // Moves the paper at a finite speed. This is the only part of the printer that knows about time.
 import tasks
 import server/rules
+import ./memory
 import ./state { Travel, Work, database }
 
 // In rows of dots a second.
@@ -89,7 +90,11 @@ fn print_until_stopped(speed: Speed) {
     // Saving one step counts toward the time of the next, or it would slow the paper down.
     step_began = max(step_ends, Clock.monotonic() - max_lag)
     Motor.set_step(Step { ..step, next_began: step_began })
-    next_work = database.change(rules.no_caller(), (state, _) => {
+    memory.make_room()
+    next_work = database.change(rules.no_caller(), (state, tx) => {
+      // A batch has to end before its memory can be freed.
+      tx.allow_when_full()
+
       if state.work() != work { return none }  // `keep_at` can't see a change until it's saved.
       state.feed(rows)
       state.work()

@@ -16,7 +16,8 @@ const max_counters = 10_000
 const max_templates = 1_000
 const max_queue_size = 100
 
-// Past either of these, the oldest batches that have ended are forgotten.
+// Past either of these, the oldest batches that have ended are forgotten. memory.stet may
+// forget them sooner.
 const batches_to_keep = 1_000
 const labels_to_keep = 100_000
 
@@ -189,7 +190,7 @@ pub fn State.cancel(edit self, id: BatchId, travel: Travel? = none) {
   @queue.retain(other => other != id)
 }
 
-fn State.oldest_ended_batch(self) -> BatchId? {
+pub fn State.oldest_ended_batch(self) -> BatchId? {
   claim if result is some(id) { not @queue.has(id) }
 
   oldest = @batches.all().limit(@queue.size + 1).keys()
@@ -197,7 +198,7 @@ fn State.oldest_ended_batch(self) -> BatchId? {
 }
 
 // Forgets the oldest batch that has ended, with its labels. Their serial numbers stay used.
-fn State.forget_oldest_batch(edit self) {
+pub fn State.forget_oldest_batch(edit self) {
   id = @oldest_ended_batch() else return
   @batches.remove(id)
   @designs.remove(id)

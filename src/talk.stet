@@ -7,6 +7,7 @@ import server/rules
 import ./clients { Client }
 import ./commands
 import ./fetching
+import ./memory
 import ./motor { Motor }
 import ./protocol { Command, Request }
 import ./queries
@@ -120,6 +121,7 @@ fn respond(
 }
 
 fn run_command(command: Command) -> Text {
+  memory.make_room()
   travel = Motor.travel(Clock.monotonic())
   database.change(
     rules.no_caller(),

@@ -1,5 +1,6 @@
 #!/usr/bin/env python3
 """Checks that ended batches make room for new ones when memory is short, and only then."""
+import itertools
 import random
 import shutil
 from contextlib import contextmanager
@@ -43,6 +44,13 @@ def print_items(client, numbers):
         assert "#" in client.stream.read(1218 * 813)
 
 
+def print_quickly(client, count):
+    for _ in range(count // 20):
+        for _ in range(20):
+            client.ask(PRINT_ITEMS)
+        wait_for_paper(client)
+
+
 def check_ticket():
     with running("64M") as client:
         print_items(client, range(1, 1501))
@@ -53,7 +61,7 @@ def check_ticket():
         print_items(client, [1501])
 
     with running(None) as client:
-        print_items(client, range(1, 1501))
+        print_quickly(client, 1500)
         assert kept_batches(client) == list(range(501, 1501))
 
 
@@ -84,13 +92,15 @@ def check_any_history(memory, seed):
             assert kept == list(range(kept[0], int(batch) + 1)), kept
 
 
+def check_least_memory():
+    with running("16M") as client:
+        print_items(client, range(1, 251))
+
+
 def check_full_start():
     """Starts with more than it would have kept, as an earlier version may have left it."""
     with running(None) as client:
-        for _ in range(82):
-            for _ in range(10):
-                client.ask(PRINT_ITEMS)
-            wait_for_paper(client)
+        print_quickly(client, 820)
         client.ask("OPEN")
         client.ask(PRINT_ITEMS)
     with running("64M", is_new=False) as client:
@@ -100,29 +110,34 @@ def check_full_start():
         assert len(kept_batches(client)) > 500
 
 
+def repeat_until_full(client, request):
+    """Returns how many were accepted. The request is given a number in place of "@"."""
+    for number in itertools.count():
+        client.send(request.replace("@", str(number)))
+        reply = client.stream.readline()
+        if not reply.startswith("OK"):
+            assert reply.startswith("ERR down"), reply
+            return number
+
+
 def check_full_queue():
-    """Waiting batches take all the memory that there is, and none has ended."""
+    """Waiting batches and templates take all the memory that there is, and no batch has ended."""
     with running("32M") as client:
         client.ask("COUNTER n 00000")
         blanks = f"TEXT 0 0 9 9 {'{v}' * 45}\n" * 99
         client.ask(f"TEMPLATE t 99 9\nTEXT 0 0 99 9 {{#n}}\n{blanks}END")
-        client.load(99, 10)
-        accepted = 0
-        while True:
-            client.send("PRINT t 200 v=")
-            reply = client.stream.readline()
-            if not reply.startswith("OK"):
-                break
-            accepted += 1
-        assert reply.startswith("ERR down"), reply
+        client.ask("PRINT t 10000 v=")
+        labels = 10000 + repeat_until_full(client, "PRINT t 1 v=")
+        repeat_until_full(client, f"TEMPLATE small@ 812 1218\n{ITEMS}END")
 
         client.load(99, 9)
         wait_for_paper(client)
-        assert client.listing("COUNTERS")[0].startswith(f"n next={200 * accepted:05} ")
+        assert client.listing("COUNTERS")[0].startswith(f"n next={labels} ")
 
 
 check_ticket()
 check_any_history("32M", 1)
 check_any_history("48M", 2)
+check_least_memory()
 check_full_start()
 check_full_queue()

@@ -47,7 +47,7 @@ def wait_until(condition):
     deadline = time.monotonic() + 60
     while not condition():
         assert time.monotonic() < deadline, "it didn't happen in a minute"
-        time.sleep(0.005)
+        time.sleep(0.001)
 
 
 def most_bars(settings):
