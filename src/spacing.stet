@@ -60,11 +60,7 @@ fn Ending.after_text(self, text: [u8]) -> Ending {
   claim result == walked(self, text)
 
   var ending = self
-  for at, byte in text {
-    invariant ending == walked(self, text[..at])
-
-    ending = ending.after(byte)
-  }
+  for byte in text { ending = ending.after(byte) }
 
   ending
 }

@@ -50,8 +50,6 @@ proof fn follows_rightly(pieces: [Piece], filling: Filling, sample: Filling) {
     if last is :position | :check_digit | :serial(_) and more.size > 0 {
       digits_act_as_one(ending_of(before), more)
     }
-
-    if sample.serial.size > 0 { digits_act_as_one(ending_of(before), sample.serial) }
   }
 }
 
