@@ -75,6 +75,14 @@ test "a change that can't be saved is reported, and isn't seen" {
   })
 }
 
+test "a connection is closed after five idle minutes" {
+  with_server(() => {
+    expect send("COUNTERS") == "OK 0"
+    expect not write_bytes("client", "", 290s).is_closed()
+    expect write_bytes("client", "", 20s).is_closed()
+  })
+}
+
 test "a shutdown doesn't wait for an idle client" {
   with_server(() => {
     expect send("COUNTERS") == "OK 0"

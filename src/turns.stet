@@ -22,7 +22,7 @@ data Sender { socket: net.ConnId, activity: Activity = :running, lets_pass: Numb
 pub type Senders {
   open: SortedMap<Number, Sender> = SortedMap(),
   last: Number = 0,
-  waiting: Size = 0,
+  waiting: Size = 0,  // How many have the activity :waiting.
 }
 
 pub shared port Turns = Senders {
@@ -36,7 +36,10 @@ pub shared port Turns = Senders {
   is_crowded,
 }
 
+// Each connection derives a key from this, which is woken when it may have stopped holding others
+// up.
 const moved = tasks.Notify.new()
+
 const turn_came = tasks.Notify.new()
 
 pub fn Senders.new() -> Senders { Senders {} }
@@ -48,13 +51,15 @@ fn Senders.add(edit self, socket: net.ConnId) -> Number {
 }
 
 fn Senders.remove(edit self, number: Number) {
+  _ = @set_activity(number, :running)
   _ = @open.remove(number)
   moved.derive(number).wake_all()
 }
 
-// Returns the activity that it replaces.
+// Returns the activity that it replaces. If a connection is stopped, its cleanups may run again, so
+// it may have been removed by then.
 fn Senders.set_activity(edit self, number: Number, activity: Activity) -> Activity {
-  edit sender = @open.get(number) else panic("a connection is listed while it has its turn")
+  edit sender = @open.get(number) else return activity
   was = replace(edit sender.activity, activity)
   if activity is :waiting { @waiting += 1 }
   if was is :waiting {
@@ -74,7 +79,7 @@ fn Senders.is_crowded(self, max_connections: Int) -> Bool {
 fn Senders.has_newcomers(self, number: Number) -> Bool { @open.get(number)?.lets_pass != @last }
 
 fn Senders.let_newcomers_pass(edit self, number: Number) {
-  edit sender = @open.get(number) else panic("a connection is listed while it has its turn")
+  edit sender = @open.get(number) else panic("a connection is listed until its Turn is dropped")
   sender.lets_pass = @last
   moved.derive(number).wake_all()
 }
