@@ -1,5 +1,4 @@
 // A label's dots, kept as the characters that clients are sent.
-import arrays
 import ./geometry { Dot, Extent, Length, Rect }
 
 const black: u8 = '#'
@@ -66,14 +65,17 @@ fn pack_byte(dots: [u8]) -> u8 {
   bits
 }
 
-const unpacked: List<[u8; 8]> = List.filled_by(
-  256,
-  bits => arrays.map([0, 1, 2, 3, 4, 5, 6, 7], at => if ((bits >> at) & 1) == 1 {
-    black
-  } else {
-    white
-  }),
-)
+// The eight dots that each byte stands for.
+const unpacked: List<[u8; 8]> = List.filled_by(256, bits => unpack_byte(bits))
+
+fn unpack_byte(bits: Int) -> [u8; 8] {
+  var dots = [white; 8]
+  for at in 0..8 {
+    if ((bits >> at) & 1) == 1 { dots[at] = black }
+  }
+
+  dots
+}
 
 // One row as it's sent, with its line feed.
 pub fn Packed.line(self, y: Size) -> List<u8> {
