@@ -89,6 +89,7 @@ Every whole request that reaches the printer runs once, in order, even if you've
 - It holds only as far as the job's first `LABEL`. The changes after that still run, but a later job may overtake them.
 - Reads don't wait, so a `STATUS` or a `LABEL` on a new connection may come before an earlier job's changes.
 - A client that's idle, midway through a request or slow to read holds up nobody. So if you close only your sending side, your job keeps its place only while your replies can be written.
+- If other clients hold all the connections that the printer has room for, a new one gets `ERR busy`, and its job doesn't run. Jobs that wait for their turn don't cause that, but hundreds that wait for a `LABEL` can.
 - A shutdown gives the jobs that have arrived about three seconds in all.
 
 A job goes on after a refusal, and the log on standard error has a line for each refused change, such as `refused PRINT: full "too many batches are waiting"`. Once a `TEMPLATE` for a stored name is refused, `PRINT` of that name gives `ERR stale` on that connection, until that connection stores it. Other connections can still print the old template, and that includes your next job's.
