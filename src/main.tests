@@ -4,34 +4,18 @@ import tasks
 import server/scenarios {
   checkpoint, power_loss, send_sigterm, set_disk_fault, start, wait, write_bytes,
 }
-import ./font
 import ./scanner
+import ./scenes/helpers {
+  good_rows, load_roll, number_in, quantities, read_text, restart_after_power_loss, send, send_jobs,
+  send_on, text_of, with_server,
+}
 
 with scenarios
 
-// At this speed a tag takes a second, in steps of 20 rows.
-fn with_server(scenario: fn()) {
-  scenarios.run(main, settings: ["--listen", "127.0.0.1:8090", "--speed", "200"], scenario)
-}
-
-// The default speed is 800 rows a second, in steps of 80.
-fn with_default_server(scenario: fn()) {
-  scenarios.run(main, settings: ["--listen", "127.0.0.1:8090"], scenario)
-}
-
-// Sends a request on the named connection, which stays open. Returns the reply, which is empty if
-// there wasn't one. Each call takes 100 ms.
-fn send_on(connection: Str, request: Str) -> Text {
-  write_bytes(connection, "{request}\n", 10s).bytes().utf8_lossy().trim_end()
-}
-
-fn send(request: Str) -> Text { send_on("client", request) }
-
 test "a counter survives a power failure, and can't be set back" {
   with_server(() => {
-    expect send_on("before", "COUNTER pallet 0120") == "OK"
-    power_loss()
-    start([])
+    expect send("COUNTER pallet 0120") == "OK"
+    restart_after_power_loss()
     expect send("COUNTER pallet 0001") == "ERR exists there's already a counter pallet"
     expect send("COUNTERS") == "OK 1\npallet next=0120 left=9880"
   })
@@ -104,9 +88,8 @@ test "templates are stored, replaced and deleted" {
     expect send("DELETE b") == "OK"
     expect send("DELETE b") == "ERR missing there's no template b"
 
-    power_loss()
-    start([])
-    expect send_on("after", "TEMPLATES") == "OK 1\na size=50x20 fields=2"
+    restart_after_power_loss()
+    expect send("TEMPLATES") == "OK 1\na size=50x20 fields=2"
   })
 }
 
@@ -154,7 +137,8 @@ test "a roll is loaded with the head open, and opening the head clears a jam" {
 
 // ## Batches
 
-// Adds the counter n and the template tag, which needs stock of 80x200.
+// Adds the counter n and the template tag, which needs stock of 80x200. At a speed of 200, one
+// takes a second, in steps of 20 rows.
 fn add_tag(first_serial: Str) {
   expect send("COUNTER n {first_serial}") == "OK"
   expect send("TEMPLATE tag 80 200\nTEXT 0 0 80 9 \{#n}\nTEXT 0 100 29 9 \{to}\{#}\nEND") == "OK"
@@ -199,21 +183,17 @@ test "the queue has room for a hundred batches" {
 
 // ## Printing
 
-fn load_roll(labels: Int) {
-  expect send("OPEN\nLOAD 80 200 {labels}\nCLOSE") == "OK\nOK\nOK"
-}
-
 test "labels come out at the printer's speed, and counting goes on after an empty roll" {
-  with_server(() => {
+  with_server(speed: 200, () => {
     add_tag("098")
-    load_roll(2)
+    load_roll(80, 200, 2)
     expect send("PRINT tag 3 to=A") == "OK 1"
     wait(1350ms)
     expect send("STATUS") == "OK printing stock=80x200 left=1 queued=1 batch=1 needs=80x200 row=80"
     wait(10s)
     expect send("STATUS") == "OK out_of_paper stock=none left=0 queued=1 batch=1 needs=80x200 row=0"
 
-    load_roll(5)
+    load_roll(80, 200, 5)
     wait(10s)
     expect send("STATUS") == "OK idle stock=80x200 left=4 queued=0"
     expect send("LABELS 1") == """
@@ -226,16 +206,16 @@ test "labels come out at the printer's speed, and counting goes on after an empt
 }
 
 test "a fault spoils the label under the head, and its number goes on the next good one" {
-  with_server(() => {
+  with_server(speed: 200, () => {
     add_tag("7")
-    load_roll(9)
+    load_roll(80, 200, 9)
     expect send("PRINT tag 3 to=A") == "OK 1"
     wait(1350ms)
     expect send(each("OPEN", "JAM", "RUNOUT")) == "OK"
     wait(10s)
     expect send("BATCH 1") == "OK 1 queued template=tag quantity=3 good=1 spoiled=1"
 
-    load_roll(9)
+    load_roll(80, 200, 9)
     wait(10s)
     expect send("LABELS 1") == """
       OK 4
@@ -249,10 +229,10 @@ test "a fault spoils the label under the head, and its number goes on the next g
 }
 
 test "a batch waits for the right stock, and so do those behind it" {
-  with_server(() => {
+  with_server(speed: 200, () => {
     add_tag("1")
     expect send("TEMPLATE wide 81 200\nEND\nPRINT wide 1\nPRINT tag 1 to=A") == "OK\nOK 1\nOK 2"
-    load_roll(9)
+    load_roll(80, 200, 9)
     wait(10s)
     expect send("STATUS")
       == "OK wrong_stock stock=80x200 left=9 queued=2 batch=1 needs=81x200 row=0"
@@ -263,9 +243,9 @@ test "a batch waits for the right stock, and so do those behind it" {
 }
 
 test "canceling a batch partway leaves no gap in the serial numbers" {
-  with_server(() => {
+  with_server(speed: 200, () => {
     add_tag("1")
-    load_roll(9)
+    load_roll(80, 200, 9)
     expect send("PRINT tag 5 to=A\nPRINT tag 1 to=B") == "OK 1\nOK 2"
     wait(1350ms)
     expect send("CANCEL 1") == "OK"
@@ -277,9 +257,9 @@ test "canceling a batch partway leaves no gap in the serial numbers" {
 }
 
 test "printing stops while the disk is full, and goes on by itself" {
-  with_server(() => {
+  with_server(speed: 200, () => {
     add_tag("1")
-    load_roll(9)
+    load_roll(80, 200, 9)
     expect send("PRINT tag 1 to=A") == "OK 1"
     set_disk_fault(:full)
     wait(10s)
@@ -295,8 +275,9 @@ test "printing stops while the disk is full, and goes on by itself" {
 // ## Speed
 
 test "short labels come out at the printer's speed too" {
-  with_default_server(() => {
-    expect send("TEMPLATE t 9 9\nEND\nOPEN\nLOAD 9 9 999\nCLOSE") == "OK\nOK\nOK\nOK"
+  with_server(() => {
+    expect send("TEMPLATE t 9 9\nEND") == "OK"
+    load_roll(9, 9, 999)
     expect send("PRINT t 999") == "OK 1"
     wait(2155ms)  // With the request's 100 ms, that's time for 1,804 rows.
     expect send("BATCH 1") == "OK 1 queued template=t quantity=999 good=200 spoiled=0"
@@ -312,9 +293,10 @@ test "the paper is never ahead of its speed, and never more than a step behind" 
   height: TestHeight,
 ) {
   set_time_limit(120s)
-  scenarios.run(main, settings: ["--listen", "127.0.0.1:8090", "--speed", "{speed}"], () => {
-    expect send("TEMPLATE t 9 {height}\nEND\nOPEN\nLOAD 9 {height} 9999\nCLOSE\nPRINT t 9999")
-      == "OK\nOK\nOK\nOK\nOK 1"
+  with_server(speed, () => {
+    expect send("TEMPLATE t 9 {height}\nEND") == "OK"
+    load_roll(9, height, 9999)
+    expect send("PRINT t 9999") == "OK 1"
     wait(400ms)
     status = send("STATUS")
     rows = (9999 - number_in(status, "left")) * height + number_in(status, "row")
@@ -327,17 +309,11 @@ test "the paper is never ahead of its speed, and never more than a step behind" 
   })
 }
 
-fn number_in(reply: Str, name: Str) -> Int {
-  reply.words().filter_map(word => word.strip_prefix("{name}=")?.to_int()).first()
-    else panic("the reply has that number")
-}
-
-// At this speed the template dot, which has one row, takes a single step of a second.
-fn with_slow_server(scenario: fn()) {
-  scenarios.run(main, settings: ["--listen", "127.0.0.1:8090", "--speed", "1"], () => {
-    expect send("TEMPLATE dot 1 1\nEND\nOPEN\nLOAD 1 1 9\nCLOSE") == "OK\nOK\nOK\nOK"
-    scenario()
-  })
+// Stores the template dot, and loads its stock. At a speed of 1, its one row takes a single step of
+// a second.
+fn set_up_dot() {
+  expect send("TEMPLATE dot 1 1\nEND") == "OK"
+  load_roll(1, 1, 9)
 }
 
 // Expects the batch's label to come out between 0.95 s and 1.05 s after the last request.
@@ -348,7 +324,8 @@ fn expect_label_in_a_second(batch: Int) {
 }
 
 test "a new batch gets none of the time that was spent on a canceled one" {
-  with_slow_server(() => {
+  with_server(speed: 1, () => {
+    set_up_dot()
     expect send("PRINT dot 1") == "OK 1"
     expect send("CANCEL 1") == "OK"
     wait(700ms)
@@ -358,7 +335,8 @@ test "a new batch gets none of the time that was spent on a canceled one" {
 }
 
 test "a waiting batch starts when the one ahead of it is canceled" {
-  with_slow_server(() => {
+  with_server(speed: 1, () => {
+    set_up_dot()
     expect send("PRINT dot 1\nPRINT dot 1") == "OK 1\nOK 2"
     wait(500ms)
     expect send("CANCEL 1") == "OK"
@@ -367,17 +345,19 @@ test "a waiting batch starts when the one ahead of it is canceled" {
 }
 
 test "a step that a fault interrupts starts again once the fault is cleared" {
-  with_slow_server(() => {
+  with_server(speed: 1, () => {
+    set_up_dot()
     expect send("PRINT dot 1") == "OK 1"
     expect send(each("OPEN", "JAM", "RUNOUT")) == "OK"
     wait(500ms)
-    expect send("OPEN\nLOAD 1 1 9\nCLOSE") == "OK\nOK\nOK"
+    load_roll(1, 1, 9)
     expect_label_in_a_second(1)
   })
 }
 
 test "a step that ends while a cancellation is being saved isn't given to the next batch" {
-  with_slow_server(() => {
+  with_server(speed: 1, () => {
+    set_up_dot()
     expect send("PRINT dot 1\nPRINT dot 1") == "OK 1\nOK 2"
     wait(850ms)
     set_disk_fault(:slow(100ms))
@@ -388,7 +368,8 @@ test "a step that ends while a cancellation is being saved isn't given to the ne
 }
 
 test "the paper doesn't rush to make up for a stall" {
-  with_slow_server(() => {
+  with_server(speed: 1, () => {
+    set_up_dot()
     expect send("PRINT dot 1\nPRINT dot 1\nPRINT dot 1") == "OK 1\nOK 2\nOK 3"
     set_disk_fault(:slow(5s))
     wait(1s)
@@ -401,7 +382,8 @@ test "the paper doesn't rush to make up for a stall" {
 }
 
 test "requests that leave the label under the head alone don't slow it down" {
-  with_slow_server(() => {
+  with_server(speed: 1, () => {
+    set_up_dot()
     expect send("PRINT dot 1") == "OK 1"
     wait(500ms)
     expect send("PRINT dot 1\nCANCEL 2\nCLOSE\nDELETE dot") == "OK 2\nOK\nOK\nOK"
@@ -413,9 +395,9 @@ test "requests that leave the label under the head alone don't slow it down" {
 // ## Where a fault stops the paper
 
 // Adds the counter n and the template t, which shows it, and loads ten labels for it.
-fn prepare_labels(height: Int) {
+fn set_up_numbered(height: Int) {
   expect send("COUNTER n 041\nTEMPLATE t 100 {height}\nTEXT 0 0 100 9 \{#n}\nEND") == "OK\nOK"
-  expect send("OPEN\nLOAD 100 {height} 10\nCLOSE") == "OK\nOK\nOK"
+  load_roll(100, height, 10)
 }
 
 // Sends a second request this long after the first, which may be sooner than `send` returns.
@@ -431,8 +413,8 @@ fn send_apart(first: Str, delay: Duration, second: Str) {
 }
 
 test "a jam spoils a label that takes a single step" {
-  with_default_server(() => {
-    prepare_labels(80)
+  with_server(() => {
+    set_up_numbered(80)
     send_apart("PRINT t 2", 50ms, "JAM")
     expect send("OPEN\nCLOSE") == "OK\nOK"
     wait(1s)
@@ -449,8 +431,8 @@ test "a jam spoils a label that takes a single step" {
 }
 
 test "a cancellation stops the paper between two steps" {
-  with_default_server(() => {
-    prepare_labels(200)
+  with_server(() => {
+    set_up_numbered(200)
     send_apart("PRINT t 2", 150ms, "CANCEL 1")
     rows = number_in(send("LABELS 1"), "rows")
     expect 112 <= rows <= 128
@@ -460,8 +442,8 @@ test "a cancellation stops the paper between two steps" {
 }
 
 test "canceling a batch that waits spoils nothing" {
-  with_default_server(() => {
-    prepare_labels(200)
+  with_server(() => {
+    set_up_numbered(200)
     send_apart("PRINT t 2\nPRINT t 1", 150ms, "CANCEL 2")
     wait(1s)
     expect send("BATCH 1\nLABELS 2") == "OK 1 done template=t quantity=2 good=2 spoiled=0\nOK 0"
@@ -469,8 +451,8 @@ test "canceling a batch that waits spoils nothing" {
 }
 
 test "a jam before the first whole row spoils nothing, however long it lasts" {
-  with_slow_server(() => {
-    prepare_labels(80)
+  with_server(speed: 1, () => {
+    set_up_numbered(80)
     send_apart("PRINT t 1", 500ms, "JAM")
     expect send("LABELS 1") == "OK 0"
     wait(5s)
@@ -503,11 +485,11 @@ test "wherever the paper is stopped, it has the rows for just the time that it c
   stops: [(TestDelay, Stop); 2],
 ) {
   set_time_limit(120s)
-  scenarios.run(main, settings: ["--listen", "127.0.0.1:8090", "--speed", "{speed}"], () => {
+  with_server(speed, () => {
     expect send("TEMPLATE t 9 {height}\nEND\nPRINT t 9999") == "OK\nOK 1"
     for (delay, stop) in stops {
       earlier = rows_printed(height)
-      expect send("OPEN\nLOAD 10 {height} 9999\nCLOSE") == "OK\nOK\nOK"  // the wrong stock
+      load_roll(10, height, 9999)  // the wrong stock
       expect send("OPEN\nLOAD 9 {height} 9999") == "OK\nOK"
       send_apart("CLOSE", delay * 1ms, stop.request)
 
@@ -520,9 +502,9 @@ test "wherever the paper is stopped, it has the rows for just the time that it c
 }
 
 test "the paper's movement while a step is being saved counts too" {
-  with_default_server(() => {
+  with_server(() => {
     height = each(80, 200)
-    prepare_labels(height)
+    set_up_numbered(height)
     expect send("PRINT t 9") == "OK 1"
     wait(50ms)
     set_disk_fault(:slow(50ms))
@@ -533,8 +515,8 @@ test "the paper's movement while a step is being saved counts too" {
 }
 
 test "faults and a cancellation that come at once spoil just one label" {
-  scenarios.run(main, settings: ["--listen", "127.0.0.1:8090", "--speed", "20"], () => {
-    prepare_labels(80)
+  with_server(speed: 20, () => {
+    set_up_numbered(80)
     expect send("PRINT t 1\nPRINT t 1") == "OK 1\nOK 2"
     wait(each(70ms, 95ms))  // A step has two rows, and the paper is partway through its second.
     jobs = ["OPEN\nCLOSE\nOPEN", "CANCEL 1", "RUNOUT"]
@@ -544,8 +526,8 @@ test "faults and a cancellation that come at once spoil just one label" {
 }
 
 test "time when the printer was off, or couldn't save, counts for no rows" {
-  with_default_server(() => {
-    prepare_labels(800)
+  with_server(() => {
+    set_up_numbered(800)
     expect send("PRINT t 1") == "OK 1"
     wait(50ms)
     var time_on = 0s
@@ -572,8 +554,8 @@ test "time when the printer was off, or couldn't save, counts for no rows" {
 fn status_is(word: Str) -> Bool { send("STATUS").starts_with("OK {word} ") }
 
 test "STATUS says stalled while progress can't be saved, and a stall spoils nothing" {
-  with_default_server(() => {
-    prepare_labels(800)
+  with_server(() => {
+    set_up_numbered(800)
     expect send("PRINT t 2") == "OK 1"
     wait(250ms)
     set_disk_fault(:full)
@@ -594,8 +576,8 @@ type Upset = fill_disk | free_disk | clear_jam | replace_batch | pause(TestDelay
 
 test "whatever has happened, STATUS says printing just when the paper moves" (upsets: [Upset; 5]) {
   set_time_limit(120s)
-  with_default_server(() => {
-    prepare_labels(2_400)
+  with_server(() => {
+    set_up_numbered(2_400)
     expect send("PRINT t 9") == "OK 1"
     var is_full = false
     for upset in upsets {
@@ -627,11 +609,11 @@ test "whatever has happened, STATUS says printing just when the paper moves" (up
 // ## Fetching labels
 
 test "a label shows its own number, and the template as it was when the batch was accepted" {
-  with_server(() => {
+  with_server(speed: 200, () => {
     expect send("COUNTER n 09\nTEMPLATE t 23 9\nTEXT 0 0 23 9 \{to}\{#n}\{#}\nEND") == "OK\nOK"
     expect send("PRINT t 2 to=p\nTEMPLATE t 9 9\nEND\nDELETE t") == "OK 1\nOK\nOK"
     expect send("LABEL 1 1") == "ERR missing batch 1 has no label 1"
-    expect send("OPEN\nLOAD 23 9 2\nCLOSE") == "OK\nOK\nOK"
+    load_roll(23, 9, 2)
     wait(1s)
     expect send("LABEL 1 2") == """
       OK 9 size=23x9 good position=2 serial=10
@@ -649,9 +631,9 @@ test "a label shows its own number, and the template as it was when the batch wa
 }
 
 test "a spoiled label is blank from the row where it was stopped" {
-  with_server(() => {
+  with_server(speed: 200, () => {
     expect send("TEMPLATE solid 80 200\nBOX 0 0 80 200 line=40\nEND") == "OK"
-    load_roll(1)
+    load_roll(80, 200, 1)
     expect send("PRINT solid 1") == "OK 1"
     wait(150ms)
     expect send("JAM") == "OK"
@@ -670,7 +652,7 @@ fn save_bars(width: Int, settings: Str) -> Text {
 
 // Prints batch 1's first label, which is one of `save_bars`, and returns its symbols.
 fn first_symbols(width: Int) -> List<Int> {
-  expect send("OPEN\nLOAD {width} 20 1\nCLOSE") == "OK\nOK\nOK"
+  load_roll(width, 20, 1)
   wait(1s)
   reply = send("LABEL 1 1")
   rows = reply.lines()
@@ -679,7 +661,7 @@ fn first_symbols(width: Int) -> List<Int> {
 }
 
 test "Code 128 holds a value of printable ASCII, and may fill its area exactly" {
-  with_server(() => {
+  with_server(speed: 200, () => {
     expect save_bars(109, "Box-7 code=128")
       == "ERR fit field 1: its bars need 110 dots, and there's room for 109"
     expect save_bars(209, `{t} code=128`) == "OK"
@@ -693,7 +675,7 @@ test "Code 128 holds a value of printable ASCII, and may fill its area exactly" 
 }
 
 test "a batch is refused if a label before its last is too wide" {
-  with_server(() => {
+  with_server(speed: 200, () => {
     too_wide = "its bars need 88 dots, and there's room for 77"
     expect save_bars(77, `{#} code=128`) == "OK"
     expect send("PRINT t 100") == "ERR fit field 1: {too_wide}"
@@ -708,7 +690,7 @@ test "a batch is refused if a label before its last is too wide" {
 }
 
 test "GS1 data is checked when it's stored if it's fixed, and otherwise at PRINT" {
-  with_server(() => {
+  with_server(speed: 200, () => {
     expect save_bars(700, "(01)09501101530004 code=gs1")
       == "ERR fit field 1: under (01), the right check digit is 3"
     expect save_bars(700, `"(01){gtin}(10){lot}(17){use}" code=gs1`) == "OK"
@@ -733,7 +715,7 @@ test "GS1 data is checked when it's stored if it's fixed, and otherwise at PRINT
 }
 
 test "a batch with bad data on any label queues nothing, and uses no serial number" {
-  with_server(() => {
+  with_server(speed: 200, () => {
     expect send("COUNTER s 01") == "OK"
     expect save_bars(700, `(01)095011015{#s}{#}{%} code=gs1`) == "OK"
     expect send("PRINT t 10")
@@ -745,39 +727,32 @@ test "a batch with bad data on any label queues nothing, and uses no serial numb
 }
 
 test "a check digit is a placeholder, so its field is checked at PRINT" {
-  with_server(() => {
+  with_server(speed: 200, () => {
     expect save_bars(700, `A{%} code=128`) == "OK"
     expect send("PRINT t 1") == `ERR fit field 1: there's no digit before {%}`
   })
 }
 
-// Stores the template carton, and loads its stock with the head left open. One takes two seconds.
-fn add_carton() {
+// Adds the counter s and the template carton, and loads its stock. At a speed of 200, one takes two
+// seconds.
+fn set_up_carton() {
   expect send("""
     COUNTER s 000000008
     TEMPLATE carton 812 400
     BARS 54 20 704 250 "(00)00614141\{#s}\{%}" code=gs1 scale=4
     TEXT 54 280 704 40 "(00)00614141\{#s}\{%}" scale=4 align=center
     END
-    OPEN
-    LOAD 812 400 9
     """)
-    == "OK\nOK\nOK\nOK"
+    == "OK\nOK"
+  load_roll(812, 400, 9)
 }
 
 // Expects a good carton whose text and bars both have this SSCC, and returns its symbols.
 fn expect_carton(request: Str, sscc: Str) -> List<Int> {
   reply = send(request)
   expect reply.starts_with("OK 400 size=812x400 good")
-  rows = reply.lines()[1..]
-  for column, character in "(00){sscc}".bytes {
-    for y in 0..9 {
-      for x in 0..5 {
-        expect (rows[280 + 4 * y][144 + 24 * column + 4 * x] == '#')
-          == font.is_inked(character, x, y)
-      }
-    }
-  }
+  rows = reply.lines()[1..].map(line => copy line)
+  expect read_text(rows[280..], scale: 4) == "      (00){sscc}"  // It's centered.
 
   modules = rows[20].bytes[54..758].chunks(4).map(dots => dots[0])
   expect scanner.read_row(modules) == "<FNC1>00{sscc}"
@@ -785,16 +760,16 @@ fn expect_carton(request: Str, sscc: Str) -> List<Int> {
 }
 
 test "each carton has its own SSCC and check digit, across a jam" {
-  with_server(() => {
-    add_carton()
-    expect send("CLOSE\nPRINT carton 3") == "OK\nOK 1"
+  with_server(speed: 200, () => {
+    set_up_carton()
+    expect send("PRINT carton 3") == "OK 1"
     wait(2900ms)
     expect send("JAM\nOPEN\nCLOSE") == "OK\nOK\nOK"
     wait(10s)
     expect send("LABELS 1") == """
       OK 4
       1 good position=1 serial=000000008
-      2 spoiled position=2 serial=000000009 rows=201
+      2 spoiled position=2 serial=000000009 rows=200
       3 good position=2 serial=000000009
       4 good position=3 serial=000000010
       """
@@ -806,9 +781,9 @@ test "each carton has its own SSCC and check digit, across a jam" {
 }
 
 test "a carton that takes a canceled batch's serial number gets that number's check digit" {
-  with_server(() => {
-    add_carton()
-    expect send("PRINT carton 3\nPRINT carton 1\nCLOSE") == "OK 1\nOK 2\nOK"
+  with_server(speed: 200, () => {
+    set_up_carton()
+    expect send("PRINT carton 3\nPRINT carton 1") == "OK 1\nOK 2"
     wait(3s)
     expect send("CANCEL 1") == "OK"
     wait(10s)
@@ -824,8 +799,9 @@ fn save_sscc(text: Str) {
 }
 
 test "an SSCC that's written in groups is refused, and uses no serial number" {
-  with_default_server(() => {
-    expect send("COUNTER s 000000008\nOPEN\nLOAD 812 400 9\nCLOSE") == "OK\nOK\nOK\nOK"
+  with_server(() => {
+    expect send("COUNTER s 000000008") == "OK"
+    load_roll(812, 400, 9)
     save_sscc(`(00) 0 0614141 {#s}{%}`)
     expect send("PRINT t 1").starts_with("ERR fit field 2: {spaced}")
     expect send("COUNTERS") == "OK 1\ns next=000000008 left=999999992"
@@ -838,9 +814,9 @@ test "an SSCC that's written in groups is refused, and uses no serial number" {
 }
 
 test "spaces in a value can't part a check digit's number, but any other character ends it" {
-  with_default_server(() => {
-    expect send("TEMPLATE t 100 19\nTEXT 0 0 100 19 \{n}\{%}\nEND\nOPEN\nLOAD 100 19 9\nCLOSE")
-      == "OK\nOK\nOK\nOK"
+  with_server(() => {
+    expect send("TEMPLATE t 100 19\nTEXT 0 0 100 19 \{n}\{%}\nEND") == "OK"
+    load_roll(100, 19, 9)
     for value in ["77 12345", "77   12345"] {
       expect send("PRINT t 1 n='{value}'").starts_with("ERR fit field 1: {spaced}")
     }
@@ -855,7 +831,7 @@ test "spaces in a value can't part a check digit's number, but any other charact
 // ## Reprints
 
 // Stores the template tag, and has batch 1 print three of it, as far as a roll of this size lasts.
-// At `with_server`'s speed, one takes 200 ms.
+// At a speed of 200, one takes 200 ms.
 fn print_docks(roll: Int = 10) {
   expect send("""
     TEMPLATE tag 100 40
@@ -865,39 +841,16 @@ fn print_docks(roll: Int = 10) {
     PRINT tag 3 dock=B7
     """)
     == "OK\nOK 1"
-  print_on_roll(roll)
-}
-
-fn print_on_roll(labels: Int) {
-  expect send("OPEN\nLOAD 100 40 {labels}\nCLOSE") == "OK\nOK\nOK"
+  load_roll(100, 40, roll)
   wait(2s)
 }
 
-fn good_rows(batch: Int, number: Int) -> List<Text> {
-  reply = send("LABEL {batch} {number}")
-  lines = reply.lines()
-  expect lines[0].starts_with("OK ") and lines[0].contains(" good ")
-  lines[1..].map(line => copy line)
-}
-
-fn restart_after_power_loss() {
-  scenarios.close("client")
-  power_loss()
-  start([])
-}
-
 test "a reprint is a batch of one label that's the same as its original" {
-  with_server(() => {
+  with_server(speed: 200, () => {
     print_docks()
     original = good_rows(1, 2)
     expect scanner.read_row(original[10]) == "B7-2"
-    for column, character in "B7 2 of 3".bytes {
-      for y in 0..9 {
-        for x in 0..5 {
-          expect (original[y][6 * column + x] == '#') == font.is_inked(character, x, y)
-        }
-      }
-    }
+    expect read_text(original) == "B7 2 of 3"
 
     expect send("REPRINT 1 2") == "OK 2"
     wait(1s)
@@ -914,21 +867,23 @@ test "a reprint is a batch of one label that's the same as its original" {
 }
 
 test "a reprint needs its original's stock, and outlasts its template and a restart" {
-  with_server(() => {
+  with_server(speed: 200, () => {
     print_docks()
     expect send("TEMPLATE tag 60 20\nBOX 0 0 60 20\nEND") == "OK"
-    expect send("OPEN\nLOAD 60 20 5\nCLOSE\nREPRINT 1 3") == "OK\nOK\nOK\nOK 2"
+    load_roll(60, 20, 5)
+    expect send("REPRINT 1 3") == "OK 2"
     expect send("STATUS") == "OK wrong_stock stock=60x20 left=5 queued=1 batch=2 needs=100x40 row=0"
     expect send("DELETE tag\nREPRINT 1 1") == "OK\nOK 3"
 
     restart_after_power_loss()
-    print_on_roll(10)
+    load_roll(100, 40, 10)
+    wait(2s)
     expect good_rows(2, 1) == good_rows(1, 3) and good_rows(3, 1) == good_rows(1, 1)
   })
 }
 
 test "a reprint is refused if it's malformed, its label isn't there or the queue is full" {
-  with_server(() => {
+  with_server(speed: 200, () => {
     print_docks()
     expect send("REPRINT 9 1") == "ERR missing there's no batch 9"
     expect send("REPRINT 1 4") == "ERR missing batch 1 has no label 4"
@@ -946,7 +901,7 @@ test "a reprint is refused if it's malformed, its label isn't there or the queue
 }
 
 test "a jam spoils a reprint like any label, and a spoiled label can't be reprinted" {
-  with_server(() => {
+  with_server(speed: 200, () => {
     print_docks()
     expect send("REPRINT 1 2") == "OK 2"
     expect send("JAM\nOPEN\nCLOSE") == "OK\nOK\nOK"
@@ -961,14 +916,15 @@ test "a jam spoils a reprint like any label, and a spoiled label can't be reprin
 }
 
 test "a reprint waits behind its original's batch, unless that's canceled" {
-  with_server(() => {
+  with_server(speed: 200, () => {
     print_docks(roll: 2)
     expect send("REPRINT 1 3") == "ERR missing batch 1 has no label 3"
     is_canceled = each(false, true)
     if is_canceled { expect send("CANCEL 1") == "OK" }
     expect send("REPRINT 1 1") == "OK 2"
     if not is_canceled {
-      print_on_roll(1)
+      load_roll(100, 40, 1)
+      wait(2s)
       expect send("BATCHES") == """
         OK 2
         1 done template=tag quantity=3 good=3 spoiled=0
@@ -976,15 +932,17 @@ test "a reprint waits behind its original's batch, unless that's canceled" {
         """
     }
 
-    print_on_roll(1)
+    load_roll(100, 40, 1)
+    wait(2s)
     expect good_rows(2, 1) == good_rows(1, 1)
   })
 }
 
 test "a reprint's barcode has its original's position, however many digits that has" {
-  with_default_server(() => {
+  with_server(() => {
     expect save_bars(88, `{#} code=128`) == "OK"
-    expect send("OPEN\nLOAD 88 20 1002\nCLOSE\nPRINT t 1000") == "OK\nOK\nOK\nOK 1"
+    load_roll(88, 20, 1002)
+    expect send("PRINT t 1000") == "OK 1"
     wait(30s)
     expect send("REPRINT 1 100\nREPRINT 1 1000") == "OK 2\nOK 3"
     for (batch, position) in [(2, 100), (3, 1000)] {
@@ -995,9 +953,9 @@ test "a reprint's barcode has its original's position, however many digits that 
 }
 
 test "a label with a serial number can't be reprinted, since two good labels would have it" {
-  with_server(() => {
-    add_carton()
-    expect send("CLOSE\nPRINT carton 1") == "OK\nOK 1"
+  with_server(speed: 200, () => {
+    set_up_carton()
+    expect send("PRINT carton 1") == "OK 1"
     expect send("JAM\nOPEN\nCLOSE") == "OK\nOK\nOK"
     wait(3s)
     expect send("REPRINT 1 1") == "ERR spoiled that label is spoiled"
@@ -1011,93 +969,42 @@ test "a label with a serial number can't be reprinted, since two good labels wou
 // ## Hanging up
 // A simulated reset discards unread input, which Linux keeps. So long jobs are in test/hangup.py.
 
-// The printer is paused meanwhile, or `write_bytes` would read its replies.
-fn send_unread(job: Str) {
-  scenarios.main_host().pause(500ms)
-  expect write_bytes("sender", job, 100ms).bytes().is_empty()
-}
-
-fn send_and_hang_up(job: Str) {
-  send_unread(job)
-  scenarios.close("sender")
-  wait(2s)
-}
-
 test "a job goes on past fetches and refusals that nobody reads" {
-  with_default_server(() => {
+  with_server(() => {
     expect send("TEMPLATE t 80 200\nEND\nPRINT t 1") == "OK\nOK 1"
-    load_roll(1)
+    load_roll(80, 200, 1)
     wait(1s)
-    send_and_hang_up(
-      "PRINT t 2\nLABEL 1 1\nPRINT t 3\nLABEL 1 1\nPRINT nope 1\nPRINT t 4\nLABEL 1 1\nPRINT t 5\n"
-    )
+    send_jobs([
+      "PRINT t 2\nLABEL 1 1\nPRINT t 3\nLABEL 1 1\nPRINT nope 1\nPRINT t 4\nLABEL 1 1\nPRINT t 5\n",
+    ])
     expect quantities() == [1, 2, 3, 4, 5]
   })
 }
 
 test "a job runs to its end when its sender never reads, whether or not it hangs up" {
-  with_default_server(() => {
-    expect send("TEMPLATE t 812 200\nEND\nOPEN\nLOAD 812 200 1\nCLOSE\nPRINT t 1").ends_with("OK 1")
+  with_server(() => {
+    expect send("TEMPLATE t 812 200\nEND") == "OK"
+    load_roll(812, 200, 1)
+    expect send("PRINT t 1") == "OK 1"
     wait(1s)
-    send_unread("LABEL 1 1\nPRINT t 2\nLABEL 1 1\nPRINT t 3\n")
+    scenarios.main_host().pause(500ms)  // Otherwise `write_bytes` would read the replies.
+    job = "LABEL 1 1\nPRINT t 2\nLABEL 1 1\nPRINT t 3\n"
+    expect write_bytes("sender", job, 100ms).bytes().is_empty()
     if each(true, false) { scenarios.close("sender") }
     wait(70s)
     expect quantities() == [1, 2, 3]
   })
 }
 
-fn quantities() -> List<Int> {
-  send("BATCHES").lines()[1..].map(it => number_in(it, "quantity"))
-}
-
 // ## The order of jobs
-
-fn with_small_roll(scenario: fn()) {
-  with_default_server(() => {
-    expect send("OPEN\nLOAD 100 9 1000\nCLOSE") == "OK\nOK\nOK"
-    scenario()
-  })
-}
 
 fn text_template(name: Str, text: Str) -> Text {
   "TEMPLATE {name} 100 9\nTEXT 0 0 100 9 {text}\nEND\n"
 }
 
-// Reads the first label of a batch, whose template is one of `text_template`.
-fn text_of(batch: Int) -> Text { read_text(good_rows(batch, 1)) }
-
-// Reads a line of text that starts at a label's left edge.
-fn read_text(rows: [Text], scale: Int = 1) -> Text {
-  dots = List.filled_by(45, i => (i % 5, i / 5))
-  text = List.filled_by(rows[0].size / (6 * scale), column => {
-    var found: u8 = '?'
-    for character in u8(' ')..='~' {
-      is_same = dots.all(((x, y)) => {
-        (rows[scale * y][scale * (6 * column + x)] == '#') == font.is_inked(character, x, y)
-      })
-
-      if is_same { found = character }
-    }
-
-    found
-  })
-
-  copy text.utf8_lossy().trim_end()
-}
-
-// Each job has a connection of its own, which is closed unread before the next is opened.
-fn send_jobs(jobs: [Text]) {
-  scenarios.main_host().pause(500ms)
-  for job in jobs {
-    expect write_bytes("sender", job, 10ms).bytes().is_empty()
-    scenarios.close("sender")
-  }
-
-  wait(3s)
-}
-
 test "a job's labels don't get the next job's template" {
-  with_small_roll(() => {
+  with_server(() => {
+    load_roll(100, 9, 1_000)
     count = each(1, 20)
     prints = "PRINT t 1\n".repeat(count)
     send_jobs([text_template("t", "FRAGILE") + prints, text_template("t", "HEAVY") + prints])
@@ -1107,7 +1014,8 @@ test "a job's labels don't get the next job's template" {
 }
 
 test "a job can print the last job's template, and batches keep their jobs' order" {
-  with_small_roll(() => {
+  with_server(() => {
+    load_roll(100, 9, 1_000)
     send_jobs(["COUNTER c 001\n{text_template("t", `{#c}`)}", "PRINT t 1\n"])
     expect send("LABELS 1") == "OK 1\n1 good position=1 serial=001"
 
@@ -1142,8 +1050,10 @@ test "whatever jobs hold and whoever else is connected, they run promptly and in
   bystanders: [Bystander; 2],
 ) {
   set_time_limit(120s)
-  with_default_server(() => {
-    expect send("TEMPLATE t 812 200\nEND\nOPEN\nLOAD 812 200 1\nCLOSE\nPRINT t 1").ends_with("OK 1")
+  with_server(() => {
+    expect send("TEMPLATE t 812 200\nEND") == "OK"
+    load_roll(812, 200, 1)
+    expect send("PRINT t 1") == "OK 1"
     wait(1s)
     scenarios.main_host().pause(100ms)
     for i, bystander in bystanders { _ = write_bytes("{i}", bystander.input, 10ms) }
@@ -1166,7 +1076,7 @@ test "whatever jobs hold and whoever else is connected, they run promptly and in
 }
 
 test "jobs keep their order, whichever task runs first" {
-  with_default_server(() => {
+  with_server(() => {
     expect send("TEMPLATE t 9 9\nEND") == "OK"
     simulate(only: [], () => send_jobs(["PRINT t 1\nPRINT t 2\n", "PRINT t 3\n", "PRINT t 4\n"]))
     expect quantities() == [1, 2, 3, 4]
@@ -1176,7 +1086,8 @@ test "jobs keep their order, whichever task runs first" {
 // ## Refusals that nobody reads
 
 test "PRINT is refused until the connection stores the template that it failed to replace" {
-  with_small_roll(() => {
+  with_server(() => {
+    load_roll(100, 9, 1_000)
     expect send(text_template("t", "OLD") + text_template("other", "OLD")) == "OK\nOK"
     expect send(text_template("t", "Müller")) == "ERR fit field 1: the font has no U+00FC"
     stale = "ERR stale this connection failed to replace template t"
@@ -1203,7 +1114,8 @@ fn logged_refusals(since: scenarios.Checkpoint) -> List<Text> {
 }
 
 test "a job that's closed unread prints no old template, and its refusals are logged" {
-  with_small_roll(() => {
+  with_server(() => {
+    load_roll(100, 9, 1_000)
     expect send(text_template("t", "OLD") + text_template("other", "OLD")) == "OK\nOK"
     since = checkpoint()
     send_jobs(["{text_template("t", "Müller")}PRINT t 1\n"])
@@ -1237,7 +1149,7 @@ test "however a TEMPLATE is refused, just its own connection's PRINT of that nam
   attempts: [(Letter, Letter, Attempt); 4],
 ) {
   set_time_limit(120s)
-  with_default_server(() => {
+  with_server(() => {
     expect send("TEMPLATE a 9 9\nEND") == "OK"
     var stored = Set.of([Letter.a]), stale = Set<(Letter, Letter)>()
     for (sender, name, attempt) in attempts {
@@ -1273,14 +1185,14 @@ test "however a TEMPLATE is refused, just its own connection's PRINT of that nam
 }
 
 test "a job's malformed template is stale if the job before it stores that name" {
-  with_default_server(() => {
+  with_server(() => {
     send_jobs(["OPEN\nTEMPLATE t 9 9\nEND\n", "TEMPLATE t 9\nEND\nPRINT t 1\n"])
     expect send("TEMPLATES\nBATCHES") == "OK 1\nt size=9x9 fields=0\nOK 0"
   })
 }
 
 test "every refused change is logged with its command and reason, and no read is" {
-  with_default_server(() => {
+  with_server(() => {
     changes: List<Text> = [
       "COUNTER", "TEMPLATE", "DELETE", "PRINT", "REPRINT", "CANCEL", "LOAD", "OPEN", "CLOSE", "JAM",
       "RUNOUT",
@@ -1312,9 +1224,9 @@ fn good_serials(batches: Int) -> List<Text> {
 }
 
 test "clients that print while others cause faults get each serial number once" {
-  with_server(() => {
+  with_server(speed: 200, () => {
     add_tag("1")
-    load_roll(3)
+    load_roll(80, 200, 3)
     simulate(only: [], () => {
       _ = tasks.all(
         () => tasks.map_index(3, i => send_on("client-{i}", "PRINT tag 2 to=A")),
@@ -1327,7 +1239,7 @@ test "clients that print while others cause faults get each serial number once" 
       )
     })
 
-    load_roll(9)
+    load_roll(80, 200, 9)
     wait(10s)
     expect good_serials(3) == ["1", "2", "3", "4", "5", "6"]
   })
@@ -1335,9 +1247,9 @@ test "clients that print while others cause faults get each serial number once" 
 
 // Its runs are short, so it tries many more orders than the one above.
 test "a cancellation and a jam that race a label's last step leave no gap or repeat" {
-  with_server(() => {
+  with_server(speed: 200, () => {
     expect send("COUNTER n 1\nTEMPLATE t 9 30\nTEXT 0 0 9 9 \{#n}\nEND") == "OK\nOK"
-    expect send_on("operator", "OPEN\nLOAD 9 30 9\nCLOSE") == "OK\nOK\nOK"
+    load_roll(9, 30, 9, connection: "operator")
     expect send("PRINT t 1\nPRINT t 1") == "OK 1\nOK 2"
     wait(each(40ms, 50ms, 60ms))  // The first label ends in about 50 ms.
     (cancel, jam) =
@@ -1361,9 +1273,9 @@ test "a cancellation and a jam that race a label's last step leave no gap or rep
 // This runs many times, each with a different fault inside `simulate`: a crash, a power loss, a
 // full disk or a failed sync, at each write and sync in turn.
 test "whatever fails, a confirmed batch is printed, and each serial number is used once" {
-  with_server(() => {
+  with_server(speed: 200, () => {
     expect send("COUNTER n 1\nTEMPLATE t 9 40\nTEXT 0 0 9 9 \{#n}\nEND") == "OK\nOK"
-    expect send("OPEN\nLOAD 9 40 9\nCLOSE") == "OK\nOK\nOK"
+    load_roll(9, 40, 9)
     reply = simulate(() => {
       confirmation = send("PRINT t 2")
       wait(200ms)
@@ -1377,21 +1289,21 @@ test "whatever fails, a confirmed batch is printed, and each serial number is us
     expect was_kept or reply != "OK 1"
     expect send_on("after", "PRINT t 1") == if was_kept { "OK 2" } else { "OK 1" }
     wait(5s)
-    power_loss()
-    start([])
+    restart_after_power_loss()
     expect good_serials(2) == if was_kept { ["1", "2", "3"] } else { ["1"] }
   })
 }
 
 test "clients that reprint at once each get their own label, as far as the queue has room" {
-  with_server(() => {
+  with_server(speed: 200, () => {
     print_docks()
     expect send("OPEN\n{"PRINT tag 1 dock=A\n".repeat(98)}").ends_with("OK 99")
     replies = simulate(only: [], () => tasks.map_index(3, i => send_on("{i}", "REPRINT 1 {i + 1}")))
     expect replies.sorted() == ["ERR full too many batches are waiting", "OK 100", "OK 101"]
 
     _ = send(List.filled_by(98, i => "CANCEL {i + 2}").join("\n"))
-    print_on_roll(9)
+    load_roll(100, 40, 9)
+    wait(2s)
     for i, reply in replies {
       batch = reply.strip_prefix("OK ")?.to_int() else continue
       expect send("LABEL {batch} 1") == send("LABEL 1 {i + 1}")
@@ -1401,20 +1313,22 @@ test "clients that reprint at once each get their own label, as far as the queue
 
 // Its runs are short, so it tries many more orders than the one above.
 test "a reprint that races its original's cancellation keeps the original's position" {
-  with_server(() => {
-    expect send("TEMPLATE t 9 9\nEND\nOPEN\nLOAD 9 9 2\nCLOSE\nPRINT t 3").ends_with("OK 1")
+  with_server(speed: 200, () => {
+    expect send("TEMPLATE t 9 9\nEND") == "OK"
+    load_roll(9, 9, 2)
+    expect send("PRINT t 3") == "OK 1"
     replies = simulate(
       only: [],
       () => tasks.all(() => send("REPRINT 1 2"), () => send_on("operator", "CANCEL 1")),
     )
     expect replies == ("OK 2", "OK")
-    expect send("OPEN\nLOAD 9 9 2\nCLOSE") == "OK\nOK\nOK"
+    load_roll(9, 9, 2)
     expect send("LABELS 2") == "OK 1\n1 good position=2 serial=none"
   })
 }
 
 test "whatever fails, a confirmed reprint gives one good label, and leaves its original alone" {
-  with_server(() => {
+  with_server(speed: 200, () => {
     print_docks()
     original = send("LABEL 1 2")
     reply = simulate(() => {
@@ -1443,9 +1357,9 @@ test "whatever fails, a confirmed reprint gives one good label, and leaves its o
 }
 
 test "a shutdown doesn't wait for a batch, which goes on after the restart" {
-  with_server(() => {
+  with_server(speed: 200, () => {
     add_tag("1")
-    load_roll(9)
+    load_roll(80, 200, 9)
     expect send("PRINT tag 3 to=A") == "OK 1"
     wait(1350ms)
     since = checkpoint()
