@@ -12,6 +12,10 @@ pub fn with_server(speed: Int? = none, scene: fn()) {
   scenarios.run(main.main, settings: settings.map(setting => setting[..]), scene)
 }
 
+// Generated speeds and label heights, which give steps from under a millisecond to a second long.
+pub type TestSpeed = Int where 1 <= it <= 2_000
+pub type TestHeight = Int where 1 <= it <= 250
+
 pub fn restart_after_power_loss() {
   scenarios.close("client")
   power_loss()
