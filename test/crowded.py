@@ -2,7 +2,7 @@
 """Checks that a crowd of costly requests doesn't keep anyone else from using the printer."""
 import time
 
-from printer import Client, most_bars, new_printer
+from printer import Client, most_bars, running_printer
 
 # In seconds. A reply takes milliseconds, and serving the costliest crowd takes far longer.
 PATIENCE = 5
@@ -55,7 +55,7 @@ def check_newcomers(costly):
     # The listener learns from the first clients what a new one is likely to cost.
     first = Client()
     first.ask(costly)
-    first.stream.close()
+    first.close()
 
     crowd = []
     for _ in range(CROWD):
@@ -74,5 +74,6 @@ for prepare in [
     fetch_bars, fetch_boxes, fetch_text, print_text, print_code128, list_labels, list_templates,
 ]:
     print("a new client is answered during", prepare.__name__, flush=True)
-    with new_printer(2400, 2400) as client:
+    with running_printer() as client:
+        client.load(2400, 2400)
         check_newcomers(prepare(client))

@@ -5,7 +5,7 @@ import socket
 import time
 from concurrent.futures import ThreadPoolExecutor
 
-from printer import connect, new_printer, wait_until
+from printer import connect, running_printer, wait_until
 
 
 def read_job(sender, size, pause):
@@ -24,8 +24,10 @@ def read_job(sender, size, pause):
         return has_label
 
 
-def check_ticket():
-    with new_printer(2400, 2400, memory="256M") as client, ThreadPoolExecutor(60) as pool:
+def check_slow_and_closed_jobs():
+    """With 256 MB, 60 slow readers all get the largest label, and 50 closed jobs all go on."""
+    with running_printer(memory="256M") as client, ThreadPoolExecutor(60) as pool:
+        client.load(2400, 2400)
         fetch = client.print_largest(["BOX 0 0 2400 2400"])
         senders = [connect(f"{fetch}\nCOUNTER j{n} 1\n") for n in range(60)]
         assert all(list(pool.map(lambda sender: read_job(sender, 2400, 0.04), senders)))
@@ -51,7 +53,8 @@ def run_job(sender, size, kind):
 def check_crowd(memory, size, fields, count):
     print("a crowd of", count, "fetches", size, "dots a side in", memory, flush=True)
     kinds = random.Random(count).choices(["fast", "slow", "half-closed", "closed", "gives up"], k=count)
-    with new_printer(size, size, memory=memory) as client, ThreadPoolExecutor(count) as pool:
+    with running_printer(memory=memory) as client, ThreadPoolExecutor(count) as pool:
+        client.load(size, size)
         client.ask("\n".join([f"TEMPLATE t {size} {size}", *fields, "END"]))
         client.ask("PRINT t 1" + (f" v='{'a ' * 2000}'" if "{v}" in fields[0] else ""))
         client.wait_until_idle()
@@ -74,14 +77,16 @@ def check_crowd(memory, size, fields, count):
 
 def check_refusals():
     """A fetch is refused if others won't read theirs, or if templates have taken the memory."""
-    with new_printer(2400, 2400, memory="24M") as client:
+    with running_printer(memory="24M") as client:
+        client.load(2400, 2400)
         fetch = client.print_largest(["BOX 0 0 2400 2400"])
         with connect(f"{fetch}\n" * 5) as stuck:
             stuck.recv(1)
             assert not read_job(connect(f"{fetch}\nCOUNTER a 1\n"), 2400, 0)
         assert read_job(connect(f"{fetch}\nCOUNTER b 1\n"), 2400, 0)
 
-    with new_printer(2400, 2400, memory="16M") as client:
+    with running_printer(memory="16M") as client:
+        client.load(2400, 2400)
         fetch = client.print_largest(["BOX 0 0 2400 2400"])
         fields = "TEXT 0 0 9 9 {a}.{b}.{c}.\n" * 100
         for number in range(80):
@@ -89,7 +94,7 @@ def check_refusals():
         assert not read_job(connect(f"{fetch}\nCOUNTER c 1\n"), 2400, 0)
 
 
-check_ticket()
+check_slow_and_closed_jobs()
 check_refusals()
 check_crowd("16M", 2400, ["BOX 0 0 2400 2400"], 20)
 check_crowd("64M", 2400, ["BOX 0 0 2400 2400"], 30)

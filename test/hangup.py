@@ -1,14 +1,11 @@
 #!/usr/bin/env python3
 """Sends jobs and hangs up without reading. Only real TCP answers the replies with a reset."""
 import random
-import socket
-import struct
 import time
 
-from printer import PORT, Client, start_printer
+from printer import LARGEST_JOB, connect, hang_up, running_printer
 
 FIELDS = 'TEXT 10 10 790 100 "{to}"\nBARS 10 120 790 60 "{#c}"'
-LARGEST_JOB = 32 * 1024
 LONGEST_LINE = 4096
 
 # None of these adds a batch, or stops the job.
@@ -40,16 +37,13 @@ ENDINGS = [
 
 
 def batches_after(client, last):
-    batches = [line.split() for line in client.listing("BATCHES")]
-    return [words for words in batches if int(words[0]) > last]
+    return [batch for batch in client.batches() if batch.number > last]
 
 
 def check_job(client, job, quantities, resets=False):
     """Checks that the job adds batches of just these quantities, and leaves the template alone."""
-    last = max((int(words[0]) for words in batches_after(client, 0)), default=0)
-    with socket.create_connection(("127.0.0.1", PORT)) as sender:
-        sender.setsockopt(socket.SOL_SOCKET, socket.SO_LINGER, struct.pack("ii", resets, 0))
-        sender.sendall(job.encode())
+    last = max((batch.number for batch in client.batches()), default=0)
+    hang_up(connect(job), resets)
 
     deadline = time.monotonic() + 20
     while len(batches_after(client, last)) < len(quantities) and time.monotonic() < deadline:
@@ -57,10 +51,10 @@ def check_job(client, job, quantities, resets=False):
     time.sleep(0.1)  # for any request that shouldn't run
 
     added = batches_after(client, last)
-    found = [int(words[3].removeprefix("quantity=")) for words in added]
+    found = [batch.quantity for batch in added]
     assert found == quantities, f"expected {len(quantities)} batches, and got {len(found)}: {found}"
     assert client.listing("TEMPLATES") == ["ship size=812x200 fields=2"]
-    return [words[0] for words in added]
+    return [batch.number for batch in added]
 
 
 def check_plain_jobs(client):
@@ -100,12 +94,8 @@ def check_drawn_jobs(client):
             client.ask(f"CANCEL {batch}")
 
 
-printer = start_printer()
-try:
-    client = Client()
+with running_printer() as client:
     client.ask("COUNTER c 0001")
     client.ask(f"TEMPLATE ship 812 200\n{FIELDS}\nEND")
     check_plain_jobs(client)
     check_drawn_jobs(client)
-finally:
-    printer.kill()

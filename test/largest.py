@@ -3,11 +3,10 @@
 import time
 from concurrent.futures import ThreadPoolExecutor
 
-from printer import Client, most_bars, start_printer
+from printer import Client, most_bars, running_printer
 
 
-def check_largest_labels():
-    client = Client()
+def check_largest_labels(client):
     client.load(2400, 2400)
 
     # An "A" has 18 dots, and this is the longest text.
@@ -39,8 +38,7 @@ def check_largest_labels():
             assert rows == ["#" * 2400] * 2400
 
 
-def begin_largest_batch():
-    client = Client()
+def begin_largest_batch(client):
     client.load(99, 9)
     client.ask("COUNTER n 0000")
     client.ask("TEMPLATE tag 99 9\nTEXT 0 0 99 9 {#n}\nEND")
@@ -50,22 +48,14 @@ def begin_largest_batch():
     return batch
 
 
-def check_serial_numbers(batch):
-    client = Client()
+def check_serial_numbers(client, batch):
     client.wait_until_idle()
     expected = [f"{n + 1} good position={n + 1} serial={n:04}" for n in range(10000)]
     assert client.listing(f"LABELS {batch}") == expected
 
 
-printer = start_printer()
-try:
-    check_largest_labels()
-    batch = begin_largest_batch()
-    printer.kill()
-    printer.wait()
-    printer = start_printer()
-    check_serial_numbers(batch)
-    printer.terminate()
-    assert printer.wait(timeout=20) == 0
-finally:
-    printer.kill()
+with running_printer() as client:
+    check_largest_labels(client)
+    batch = begin_largest_batch(client)
+with running_printer(keeps_data=True, shuts_down=True) as client:
+    check_serial_numbers(client, batch)

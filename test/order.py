@@ -3,14 +3,11 @@
 import random
 import resource
 import socket
-import struct
 import threading
 import time
 from contextlib import suppress
 
-from printer import Client, connect, new_printer, wait_until
-
-LARGEST_JOB = 32 * 1024
+from printer import LARGEST_JOB, Client, connect, hang_up, running_printer, wait_until
 
 # None of these adds a batch. Batch 1's listing is more than a socket takes at once.
 FILLERS = ["\n", "CLOSE\n", "STATUS\n", "LABELS 1\n", "PRINT t\n", "TEMPLATE u 9 9\nEND\n"]
@@ -21,8 +18,8 @@ def template(text):
 
 
 def print_many(client):
-    client.ask(template("A") + "PRINT t 10000")
-    assert client.stream.readline() == "OK 1\n"
+    client.ask(template("A").strip())
+    assert client.ask("PRINT t 10000") == ["1"]
     client.wait_until_idle()
 
 
@@ -38,7 +35,7 @@ def check_templates(client):
     for count in [1] * 20 + [20] * 5:
         for text in looks:
             connect(template(text) + "PRINT t 1\n" * count).close()
-        wait_until(lambda: len(client.listing("BATCHES")) == last + 2 * count)
+        wait_until(lambda: len(client.batches()) == last + 2 * count)
         client.wait_until_idle()
         for text in ["FRAGILE"] * count + ["HEAVY"] * count:
             last += 1
@@ -61,16 +58,14 @@ def check_drawn_jobs(client):
                         replies.readline()
             sender.sendall(job.rjust(rng.choice([0, LARGEST_JOB]), "\n").encode())
             time.sleep(rng.choice([0, 0, 0.01]))
-            resets = rng.choice([False, True])
-            sender.setsockopt(socket.SOL_SOCKET, socket.SO_LINGER, struct.pack("ii", resets, 0))
-            sender.close()
+            hang_up(sender, resets=rng.choice([False, True]))
 
         Client().ask("CLOSE")  # This change comes after all of them.
-        batches = [line.split() for line in client.listing("BATCHES") if " queued " in line]
-        found = [int(words[3].removeprefix("quantity=")) for words in batches]
+        queued = [batch for batch in client.batches() if batch.stage == "queued"]
+        found = [batch.quantity for batch in queued]
         assert found == list(range(1, 11)), f"seed {seed} gave {found}"
-        for words in batches:
-            client.ask(f"CANCEL {words[0]}")
+        for batch in queued:
+            client.ask(f"CANCEL {batch.number}")
 
 
 def check_burst(client):
@@ -110,5 +105,6 @@ def limit_files():
 
 for check in [check_templates, check_drawn_jobs, check_burst, check_bystanders]:
     print(check.__name__, flush=True)
-    with new_printer(100, 9, preexec_fn=limit_files) as client:
+    with running_printer(preexec_fn=limit_files) as client:
+        client.load(100, 9)
         check(client)
