@@ -2,7 +2,9 @@
 import tasks
 import server/scenarios { checkpoint, send_sigterm, set_disk_fault, start, wait, write_bytes }
 import ./scenes/fixtures { add_tag }
-import ./scenes/helpers { load_roll, restart_after_power_loss, send, send_on, with_server }
+import ./scenes/helpers {
+  load_roll, logged_refusals, restart_after_power_loss, send, send_on, with_server,
+}
 
 with scenarios
 
@@ -40,6 +42,30 @@ test "a line that isn't a command, or is too long, closes the connection" {
     long = write_bytes("long", "COUNTER {"a".repeat(5000)} 1\nCOUNTER a 1\n", 1s)
     expect long.bytes() == "ERR too_long the request is over the size limit\n" and long.is_closed()
     expect send("COUNTERS") == "OK 0"
+  })
+}
+
+test "a command may follow blanks, but is unknown in lower case or in quotes" {
+  with_server(() => {
+    since = checkpoint()
+    status = "OK out_of_paper stock=none left=0 queued=0"
+    expect send("\t STATUS") == status
+    expect send("COUNTER {"a".repeat(64)} 1") == "OK"
+    expect send("COUNTER {"a".repeat(65)} 1").starts_with("ERR syntax ")
+    for line in ["status", `"OPEN"`] {
+      reply = write_bytes(line, "{line}\n", 1s)
+      expect reply.bytes().starts_with("ERR unknown ") and reply.is_closed()
+    }
+
+    expect send("STATUS") == status
+    expect logged_refusals(since) == ["COUNTER: syntax"]
+  })
+}
+
+test "a command that's joined to more by a form feed is a mistake, and doesn't run" {
+  with_server(() => {
+    expect send("OPEN\x0cnow") == "ERR syntax OPEN takes no arguments"
+    expect send("STATUS").starts_with("OK out_of_paper ")
   })
 }
 

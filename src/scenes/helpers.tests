@@ -49,7 +49,7 @@ pub fn load_roll(width: Int, height: Int, labels: Int, connection: Str = "client
   expect send_on(connection, "OPEN\nLOAD {width} {height} {labels}\nCLOSE") == "OK\nOK\nOK"
 }
 
-// ## Reading replies
+// ## Reading replies and the log
 
 pub fn number_in(reply: Str, name: Str) -> Int {
   reply.words().filter_map(word => word.strip_prefix("{name}=")?.to_int()).first()
@@ -59,6 +59,14 @@ pub fn number_in(reply: Str, name: Str) -> Int {
 // The quantity of each batch, in the order that they were accepted.
 pub fn quantities() -> List<Int> {
   send("BATCHES").lines()[1..].map(it => number_in(it, "quantity"))
+}
+
+// The command and the reason of each refusal that has been logged.
+pub fn logged_refusals(since: scenarios.Checkpoint) -> List<Text> {
+  since.log_lines().filter_map(line => {
+    words = (try line.cut_text("refused ").1).words().list()
+    "{words[0]} {words[1]}"
+  })
 }
 
 pub fn good_rows(batch: Int, number: Int) -> List<Text> {

@@ -1,9 +1,13 @@
-// What follows a refusal that its sender may never read: a stale template, and a line in the log.
+// Which refusal a change gets, and what follows from one that its sender may never read.
 import server/scenarios { checkpoint, set_disk_fault }
 import ./fixtures { text_template }
-import ./helpers { load_roll, quantities, send, send_jobs, send_on, text_of, with_server }
+import ./helpers {
+  load_roll, logged_refusals, quantities, send, send_jobs, send_on, text_of, with_server,
+}
 
 with scenarios
+
+// ## Stale templates and the log
 
 test "PRINT is refused until the connection stores the template that it failed to replace" {
   with_server(() => {
@@ -22,14 +26,6 @@ test "PRINT is refused until the connection stores the template that it failed t
     expect send("PRINT t 1") == stale
     expect send(text_template("u", "Müller")).starts_with("ERR fit")
     expect send("PRINT u 1") == "ERR missing there's no template u"
-  })
-}
-
-// The command and the reason of each refusal that has been logged.
-fn logged_refusals(since: scenarios.Checkpoint) -> List<Text> {
-  since.log_lines().filter_map(line => {
-    words = (try line.cut_text("refused ").1).words().list()
-    "{words[0]} {words[1]}"
   })
 }
 
@@ -128,5 +124,60 @@ test "every refused change is logged with its command and reason, and no read is
     expect send("TEMPLATE t 9 9\n{"BOX 0 0 9 9\n".repeat(101)}END").starts_with("ERR too_long ")
     expect logged_refusals(since)
       == changes.map(command => "{command}: {reason}") + ["TEMPLATE: too_long"]
+  })
+}
+
+test "a name is stale even if its TEMPLATE line has an open quote, and only syntax comes first" {
+  with_server(() => {
+    since = checkpoint()
+    expect send("TEMPLATE t 9 9\nEND") == "OK"
+    expect send("TEMPLATE \"t\" 9 \"9\nEND").starts_with("ERR syntax ")
+    expect send("PRINT t 0").starts_with("ERR syntax ")
+    expect send("PRINT t 1 x=1").starts_with("ERR stale ")
+    expect send_on("second", "TEMPLATE t 9 9\nEND\nPRINT t 1") == "OK\nOK 1"
+    expect send("PRINT t 1").starts_with("ERR stale ")
+    expect logged_refusals(since)
+      == ["TEMPLATE: syntax", "PRINT: syntax", "PRINT: stale", "PRINT: stale"]
+  })
+}
+
+// ## When several refusals apply
+
+test "a PRINT is refused for its serial numbers, then its values, its fit and a spaced number" {
+  with_server(() => {
+    expect send("""
+      COUNTER c 8
+      TEMPLATE t 100 29
+      TEXT 0 0 100 9 "7 \{n}\{%}"
+      TEXT 0 10 11 9 \{w}
+      TEXT 0 20 100 9 \{#c}
+      END
+      """)
+      == "OK\nOK"
+    expect send("PRINT t 3 n=1 w=ABC x=1").starts_with("ERR serials ")
+    expect send("PRINT t 2 n=1 w=ABC x=1").starts_with("ERR values ")
+    expect send("PRINT t 2 n=1 w=ABC").starts_with("ERR fit field 2: ")
+    expect send("PRINT t 2 n=1 w=AB").starts_with("ERR fit field 1: ")
+    expect send("PRINT t 2 n=A1 w=AB") == "OK 1"
+  })
+}
+
+test "a full queue is reported only if nothing else is wrong with the batch" {
+  with_server(() => {
+    load_roll(100, 9, 9)
+    expect send("COUNTER c 1\n{text_template("s", `{#c}`)}{text_template("v", `{n}`)}")
+      == "OK\nOK\nOK"
+    expect send("PRINT s 1\nPRINT v 1 n=A") == "OK 1\nOK 2"
+    expect send("OPEN\n{"PRINT v 1 n=A\n".repeat(100)}").ends_with("OK 102")
+    for (request, reason) in [
+      ("REPRINT 1 2", "missing"),
+      ("REPRINT 1 1", "serials"),
+      ("REPRINT 2 1", "full"),
+      ("PRINT v 1", "values"),
+      ("PRINT v 1 n=é", "fit"),
+      ("PRINT v 1 n=A", "full"),
+    ] {
+      expect send(request).starts_with("ERR {reason} ")
+    }
   })
 }
