@@ -3,10 +3,11 @@ import random
 import ./content { Filling }
 import ./geometry { Extent }
 import ./layout
-import ./protocol
+import ./protocol { Verb }
 import ./queries
 import ./rejection { Rejection }
 import ./templates
+import ./words { Line }
 
 type Height = Int where 9 <= it <= 10
 type Few = Int where 1 <= it <= 4
@@ -206,12 +207,13 @@ fn Model.spell(self, request: Request) -> Text {
 // Runs a request as a connection would, and keeps its edits only if it's accepted.
 fn ask(edit state: State, request: Str, travel: Travel? = none) -> Text {
   lines = request.lines().map(line => copy line.bytes)
+  some(:to_change(verb)) = Verb.of(lines[0]) else panic("the model's requests are all changes")
   var draft = copy state
-  reply = match protocol.parse(lines[0], lines[1..]) {
-    :command(command) => run(edit draft, command, travel)
-    :query(query) => queries.run(draft, query)
-    :fetch(_) => panic("`expect_same_dots` fetches the labels")
-  } catch Rejection(rejection) {
+  reply = run(
+    edit draft,
+    verb.parse(Line(lines[0]), lines[1..]),
+    travel,
+  ) catch Rejection(rejection) {
     return "ERR {rejection.reason.name}"
   }
 

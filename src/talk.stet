@@ -2,18 +2,19 @@
 // what's on disk.
 import error
 import net
-import server/listener
+import server/listener { Connection }
 import server/rules
 import ./clients { Client }
 import ./commands
 import ./fetching
 import ./memory
 import ./motor { Motor }
-import ./protocol { Command, Request }
+import ./protocol { ChangeVerb, Command, Read, Verb }
 import ./queries
 import ./rejection { Rejection }
+import ./stale { Stale }
 import ./state { database }
-import ./words { Name }
+import ./words { Line }
 
 const max_fields = 100
 const max_body_size = 16_384
@@ -32,61 +33,43 @@ pub const options: listener.Options = listener.Options {
   accept_queue_timeout: forever,
 }
 
-// The stored templates that a connection has failed to replace, and so mustn't print.
-type Stale = Set<Name>
-
-pub fn handle_connection(edit connection: listener.Connection) {
+pub fn handle_connection(edit connection: Connection) {
   var client = Client(connection), stale = Stale()
+  loop {
+    request =
+      read_request(edit client, edit connection) else return turn_away(edit client, edit connection)
+    respond(edit client, edit connection, edit stale, request) catch Rejection(rejection) {
+      refuse(edit client, edit connection, rejection)
+    }
+  }
+}
+
+// ## Reading a request
+
+// Only a template has a body, which is its fields.
+data Request { verb: Verb, line: List<u8>, body: List<List<u8>> }
+
+// Returns none if the next line that isn't blank has no verb.
+fn read_request(edit client: Client, edit connection: Connection) -> Request? {
   loop {
     connection.mark_idle()  // A shutdown doesn't wait for a connection that is between requests.
     line = client.read_line(edit connection) catch :too_long {
-      end_too_long(edit client, edit connection, copy client.unread(connection))
+      verb = Verb.of(client.unread(connection))
+      end_too_long(edit client, edit connection, verb)
     }
 
     if line.trim().is_empty() { continue }
-    body = read_body(edit client, edit connection, line) catch :too_long {
-      end_too_long(edit client, edit connection, line)
+    verb = try Verb.of(line)
+    if not verb.has_body() { return Request { verb, line, body: [] } }
+    body = read_body(edit client, edit connection) catch :too_long {
+      end_too_long(edit client, edit connection, verb)
     }
 
-    // Even a malformed change waits, since an earlier job may store the template that it names.
-    if protocol.is_change(line) { client.turn.wait() }
-
-    {
-      respond(edit client, edit connection, edit stale, protocol.parse(line, body))
-    } catch Rejection { reason, detail } {
-      log_refusal(line, reason.name, detail)
-      if protocol.template_name(line) is some(name) and database.state().templates.has(name) {
-        stale.add(name)
-      }
-
-      client.send(edit connection, "ERR {reason.name} {detail}\n")
-
-      // The client may be speaking another protocol, so its later lines mustn't run as commands.
-      if reason is :unknown { return client.flush(edit connection) }
-    }
+    return Request { verb, line, body }
   }
 }
 
-// A job's sender may never read its replies.
-fn log_refusal(line: [u8], reason: Str, detail: Str) {
-  if protocol.is_change(line) {
-    Log.line("refused {protocol.first_word(line)}: {reason} {detail}")
-  }
-}
-
-fn end_too_long(edit client: Client, edit connection: listener.Connection, line: [u8]) -> never {
-  log_refusal(line, "too_long", too_long_detail)
-  client.flush(edit connection)
-  fail listener.EndReason.too_long
-}
-
-// Reads a template's fields, up to its END. Other requests have only their first line.
-fn read_body(
-  edit client: Client,
-  edit connection: listener.Connection,
-  first: [u8],
-) -> List<List<u8>> {
-  if not protocol.has_body(first) { return [] }
+fn read_body(edit client: Client, edit connection: Connection) -> List<List<u8>> {
   var lines = List<List<u8>>(), size = 0
   loop {
     line = client.read_line(edit connection)
@@ -97,26 +80,42 @@ fn read_body(
   }
 }
 
-fn respond(
-  edit client: Client,
-  edit connection: listener.Connection,
-  edit stale: Stale,
-  request: Request,
-) {
+// ## Running it
+
+fn respond(edit client: Client, edit connection: Connection, edit stale: Stale, request: Request) {
+  match request.verb {
+    :to_read(verb) => run_read(edit client, edit connection, verb.parse(Line(request.line)))
+    :to_change(verb) => {
+      // Even a malformed change waits, since an earlier job may store the template that it names.
+      client.turn.wait()
+      reply = run_change(edit stale, verb, Line(request.line), request.body)
+      client.send(edit connection, "{reply}\n")
+    }
+  }
+}
+
+fn run_read(edit client: Client, edit connection: Connection, request: Read) {
+  if client.is_gone() { return }  // All that a read does is reply.
   match request {
-    :query(_) | :fetch(_) if client.is_gone() => {}  // All that these do is reply.
     :query(query) => {
       reply = queries.run(database.state(), query, Motor.stalled_work())
       client.send(edit connection, "{reply}\n")
     }
     :fetch(key) => fetching.send_label(edit client, edit connection, key)
-    :command(:print(name, _, _)) if stale.has(name) =>
-      fail Rejection(:stale, "this connection failed to replace template {name}")
-    :command(command) => {
-      reply = run_command(command)
-      if command is :save_template(name, _) { stale.swap_remove(name) }
-      client.send(edit connection, "{reply}\n")
-    }
+  }
+}
+
+fn run_change(edit stale: Stale, verb: ChangeVerb, line: Line, body: [List<u8>]) -> Text {
+  {
+    command = verb.parse(line, body)
+    stale.check(command)
+    reply = run_command(command)
+    stale.note_success(command)
+    reply
+  } catch Rejection(rejection) {
+    log_refusal(verb, rejection.reason.name, rejection.detail)
+    stale.note_refusal(verb, line)
+    fail rejection
   }
 }
 
@@ -131,6 +130,30 @@ fn run_command(command: Command) -> Text {
     if failure.had_no_effect() { fail Rejection(:down, "the change couldn't be saved") }
     fail Rejection(:unsure, "the change may or may not have been saved")
   }
+}
+
+// ## Refusing it
+
+fn refuse(edit client: Client, edit connection: Connection, rejection: Rejection) {
+  client.send(edit connection, "ERR {rejection.reason.name} {rejection.detail}\n")
+}
+
+// A job's sender may never read its replies.
+fn log_refusal(verb: ChangeVerb, reason: Str, detail: Str) {
+  Log.line("refused {verb.word}: {reason} {detail}")
+}
+
+// The client may be speaking another protocol, so its later lines mustn't run as commands.
+fn turn_away(edit client: Client, edit connection: Connection) {
+  refuse(edit client, edit connection, Rejection(:unknown, "that isn't a command"))
+  client.flush(edit connection)
+}
+
+// `send_goodbye` gives the reply.
+fn end_too_long(edit client: Client, edit connection: Connection, verb: Verb?) -> never {
+  if verb is some(:to_change(change)) { log_refusal(change, "too_long", too_long_detail) }
+  client.flush(edit connection)
+  fail listener.EndReason.too_long
 }
 
 // The listener calls this whenever a connection ends, unless handle_connection returned normally.

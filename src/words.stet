@@ -4,6 +4,7 @@ import ./geometry { Extent, Length }
 import ./rejection { Rejection }
 
 const max_name_size = 64
+const quotes = ascii_set(`$'"`)
 
 // The name of a template, a counter or a value.
 pub type Name = Text where is_name(it)
@@ -18,6 +19,26 @@ pub fn split(line: [u8]) -> List<Text> {
   text = line.utf8() else fail Rejection(:syntax, "the line isn't UTF-8")
   shlex.split(text) else fail Rejection(:syntax, "a quote or an escape isn't finished")
 }
+
+// A request's first line. If it can't be split, `flaw` says why, and its words are only a guess.
+pub type Line { words: List<Text>, flaw: Rejection? = none }
+
+pub fn Line.new(bytes: [u8]) -> Line {
+  words = split(bytes) catch flaw {
+    return Line { words: bytes.words().map(word => word.trim_chars(quotes).utf8_lossy()), flaw }
+  }
+
+  Line { words }
+}
+
+// Returns none if the line's first word isn't just this one. A form feed, for one, ends a verb but
+// not a word.
+pub fn Line.words_after(self, verb: Str) -> [Text]? {
+  if @flaw is some(flaw) { fail flaw }
+  if @words.first() is some(first) and first == verb { @words[1..] } else { none }
+}
+
+pub fn Line.likely_word(self, at: Size) -> Text? { @words.get(at) }
 
 pub fn parse_name(word: Str) -> Name {
   Name.of(word)
