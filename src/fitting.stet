@@ -21,8 +21,8 @@ spec fn field_fits(field: Field, extent: Extent, filling: Filling) -> Bool {
   field.frame.area.is_within(extent) and match field.ink {
     :text(content, style) =>
       content.can_fill(filling) and text_fits(content.says(filling), style, room)
-    :bars(content, style) =>
-      content.can_fill(filling) and bars_fit(content.says(filling), style, room)
+    :code39(content, style) =>
+      content.can_fill(filling) and code39_fits(content.says(filling), style, room)
     :code128(content, style) =>
       content.can_fill(filling) and code128_fits(content.says(filling), style, room)
     :gs1(elements, style) => gs1.is_valid(elements, filling)
@@ -46,10 +46,10 @@ spec fn columns_in(room: Extent, style: Style) -> Int {
   (room.width / style.scale + 1) / column_pitch
 }
 
-spec fn bars_fit(text: [u8], style: Style, room: Extent) -> Bool {
+spec fn code39_fits(text: [u8], style: Style, room: Extent) -> Bool {
   text.size > 0
     and (16 * text.size + 51) * style.scale <= room.width
-    and every byte in text { barcode.can_encode(byte) }
+    and every byte in text { code39.can_encode(byte) }
 }
 
 spec fn code128_fits(text: [u8], style: Style, room: Extent) -> Bool {

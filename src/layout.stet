@@ -2,7 +2,7 @@
 // drawing never has to clip.
 part clearance, fitting, inking, proofs/layout
 
-import ./barcode
+import ./code39
 import ./bitmap { Bitmap }
 import ./code128
 import ./content { Filling, Piece }
@@ -36,9 +36,9 @@ spec fn Shape.shows(self, ink: Ink, filling: Filling) -> Bool {
     :text(content, style) => self is :text(lines, used)
       and used == style
       and lines.flat_map(line => visible(line)) == visible(content.says(filling))
-    :bars(content, style) => self is :bars(modules, used)
+    :code39(content, style) => self is :bars(modules, used)
       and used == style
-      and modules == barcode.bars_for(content.says(filling))
+      and modules == code39.bars_for(content.says(filling))
     :code128(content, style) => self is :bars(modules, used)
       and used == style
       and code128.scans_as(modules, content.says(filling))
@@ -154,7 +154,7 @@ fn fit(field: Field, extent: Extent, filling: Filling) -> Placed {
   room = field.frame.room()
   shape = match field.ink {
     :text(content, style) => fit_text(content.fill(filling), style, room)
-    :bars(content, style) => fit_bars(content.fill(filling), style, room)
+    :code39(content, style) => fit_code39(content.fill(filling), style, room)
     :code128(content, style) => fit_code128(content.fill(filling), style, room)
     :gs1(elements, style) => fit_modules(code128.encode(gs1.fill(elements, filling)), style, room)
     :box(line) => fit_box(line, room)
@@ -203,19 +203,19 @@ fn fit_text(text: Str, style: Style, room: Extent) -> Shape {
   :text(lines, style)
 }
 
-fn fit_bars(text: Str, style: Style, room: Extent) -> Shape {
-  claim succeeds == bars_fit(text, style, room)
+fn fit_code39(text: Str, style: Style, room: Extent) -> Shape {
+  claim succeeds == code39_fits(text, style, room)
   claim if succeeds { result.fits(room) }
   claim if succeeds {
-    result is :bars(kept, used) and used == style and kept == barcode.bars_for(text)
+    result is :bars(kept, used) and used == style and kept == code39.bars_for(text)
   }
 
   if text.is_empty() { fail Rejection(:fit, "its bars have nothing to encode") }
-  if text.bytes.find_where(byte => not barcode.can_encode(byte)) is some(stray) {
+  if text.bytes.find_where(byte => not code39.can_encode(byte)) is some(stray) {
     fail Rejection(:fit, "Code 39 has no {describe(text, stray)}")
   }
 
-  fit_modules(barcode.encode(text), style, room)
+  fit_modules(code39.encode(text), style, room)
 }
 
 fn fit_code128(text: Str, style: Style, room: Extent) -> Shape {

@@ -257,7 +257,7 @@ test "bars are each in their place, and are reported only if they don't fit" (
   text = "A-{number}"
   style = Style { scale, align }
   room = Extent { width: (16 * text.size + 51) * scale + slack, height }
-  picture = plain_bars(barcode.encode(text), style, room)
+  picture = plain_bars(code39.encode(text), style, room)
   expect_drawn("BARS", settings_for(text, style, turn), room, turn, picture)
 }
 

@@ -17,7 +17,7 @@ pub spec fn has_whole_numbers(template: Template, filling: Filling) -> Bool {
 
 spec fn field_is_whole(field: Field, filling: Filling) -> Bool {
   match field.ink {
-    :text(text, _) | :bars(text, _) | :code128(text, _) => is_whole(text, filling)
+    :text(text, _) | :code39(text, _) | :code128(text, _) => is_whole(text, filling)
     :gs1(elements, _) => every element in elements { is_whole(element.data, filling) }
     :box(_) => true
   }
@@ -87,7 +87,7 @@ fn keeps_numbers_whole(field: Field, last: Filling) -> Bool {
   }
 
   match field.ink {
-    :text(text, _) | :bars(text, _) | :code128(text, _) => not checks_a_group(text, last)
+    :text(text, _) | :code39(text, _) | :code128(text, _) => not checks_a_group(text, last)
     :gs1(elements, _) => not elements.any(element => checks_a_group(element.data, last))
     :box(_) => true
   }

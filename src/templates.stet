@@ -1,4 +1,5 @@
 // A template, and the lines that a client writes one in.
+import server/store
 import ./content { Content, Piece }
 import ./geometry { Extent, Frame, Length, Offset, Rect, Turn }
 import ./gs1
@@ -12,10 +13,13 @@ pub data Style { scale: Length, align: Align }
 
 pub type Ink =
   | text(Content, Style)
-  | bars(Content, Style)  // Code 39
+  | code39(Content, Style)
   | code128(Content, Style)
   | gs1(List<gs1.Element>, Style)
   | box(line: Length)
+
+// Code 39 was once the only code, and is saved under the name that it had then.
+pub Ink is store.Row { code39 as "bars" }
 
 pub data Field { frame: Frame, ink: Ink }
 
@@ -26,7 +30,7 @@ fn Field.pieces(self) -> List<Piece> {
   claim every name: Name { result.has(:serial(name)) == @shows_serial_of(name) }
 
   match @ink {
-    :text(content, _) | :bars(content, _) | :code128(content, _) => content.pieces
+    :text(content, _) | :code39(content, _) | :code128(content, _) => content.pieces
     :gs1(elements, _) => elements.flat_map(element => element.data.pieces)
     :box(_) => []
   }
@@ -38,7 +42,7 @@ pub fn Field.is_fixed(self) -> Bool { @pieces().all(piece => piece is :literal(_
 pub fn Field.is_barcode(self) -> Bool {
   claim result == (@ink is not :text(_, _) | :box(_))
 
-  @ink is :bars(_, _) or @is_code128()
+  @ink is :code39(_, _) or @is_code128()
 }
 
 // GS1-128 is Code 128 too.
@@ -64,7 +68,7 @@ pub spec fn Template.shows_serial_of(self, counter: Name) -> Bool {
 spec fn Field.shows_serial_of(self, counter: Name) -> Bool {
   opaque
   match @ink {
-    :text(content, _) | :bars(content, _) | :code128(content, _) =>
+    :text(content, _) | :code39(content, _) | :code128(content, _) =>
       content.pieces.has(:serial(counter))
     :gs1(elements, _) => any element in elements { element.data.pieces.has(:serial(counter)) }
     :box(_) => false
@@ -148,7 +152,7 @@ fn parse_field(line: [u8]) -> Field {
 
 fn parse_bars(code: Str, text: Str, style: Style) -> Ink {
   match code {
-    "39" => :bars(content.parse(text), style)
+    "39" => :code39(content.parse(text), style)
     "128" => :code128(content.parse(text), style)
     "gs1" => :gs1(gs1.parse(text), style)
     else => fail Rejection(:syntax, "code is 39, 128 or gs1")

@@ -19,7 +19,7 @@ test "a field's options have defaults" {
   expect parsed("BARS 1 2 30 40 'hello there' turn=270 align=right scale=3").fields == [
     Field {
       frame: Frame { area, turn: :left },
-      ink: :bars(hello, Style { scale: 3, align: :right }),
+      ink: :code39(hello, Style { scale: 3, align: :right }),
     },
   ]
   expect parsed("BARS 1 2 30 40 A code=39") == parsed("BARS 1 2 30 40 A")

@@ -26,7 +26,7 @@ proof fn field_still_fits(field: Field, extent: Extent, filling: Filling, sample
   claim field_fits(field, extent, filling)
 
   match field.ink {
-    :text(content, style) | :bars(content, style) =>
+    :text(content, style) | :code39(content, style) =>
       still_fills(content, filling, sample, columns_in(field.frame.room(), style))
     :code128(_, _) | :gs1(_, _) | :box(_) => {}
   }
