@@ -1,5 +1,5 @@
 // Code 128, in sets B and C. A message is printable ASCII and FNC1s.
-part scanning, proofs/code128
+part specs/code128, proofs/code128
 
 // How a message holds FNC1. It's ASCII's group separator, which is what scanners send for one.
 pub const fnc1: u8 = 0x1d

@@ -1,7 +1,7 @@
 // Says what a Code 128 barcode scans as, and how wide it is. `encode` is proved to agree.
 part of code128
 
-import ./content
+import /src/content
 
 // The modules are some symbols' patterns, and those symbols hold just the message.
 pub spec fn scans_as(modules: [Bool], message: [u8]) -> Bool {
