@@ -4,7 +4,6 @@ import ./content { Filling }
 import ./geometry { Dot, Extent }
 import ./layout { Layout }
 import ./rejection { Rejection }
-import ./spacing
 import ./templates { Template }
 import ./words { Name, Settings }
 
@@ -84,19 +83,6 @@ pub spec fn Design.always_fits(self, digits: Int, last_position: Int) -> Bool {
   }
 }
 
-// Whether each of those labels has only check digits that cover a whole number.
-pub spec fn Design.always_checks_whole_numbers(self, digits: Int, last_position: Int) -> Bool {
-  opaque
-  every filling: Filling {
-    if identical(filling.values, @values)
-        and content.is_digits(filling.serial)
-        and filling.serial.size == digits
-        and 1 <= filling.position <= last_position {
-      spacing.has_whole_numbers(@template, filling)
-    }
-  }
-}
-
 // So a reprint needs no check of its own.
 pub proof fn earlier_labels_fit(design: Design, digits: Int, last_position: Int) {
   require design.always_fits(digits, last_position)
@@ -105,19 +91,14 @@ pub proof fn earlier_labels_fit(design: Design, digits: Int, last_position: Int)
   }
 }
 
-// Fails unless every label of the batch can be drawn, and has no doubtful check digit.
+// Fails unless every label of the batch can be drawn.
 pub fn Design.check(self, serial: Str, quantity: Quantity) {
   claim if succeeds and content.is_digits(serial) { @always_fits(serial.size, quantity) }
-  claim if succeeds and content.is_digits(serial) {
-    @always_checks_whole_numbers(serial.size, quantity)
-  }
 
   names = @template.value_names()
   for name, _ in @values {
     if not names.has(name) { fail Rejection(:values, "the template has no value {name}") }
   }
 
-  last = Filling { values: @values, serial, position: quantity }
-  layout.check_batch(@template, last)
-  spacing.check_batch(@template, last)
+  layout.check_batch(@template, Filling { values: @values, serial, position: quantity })
 }

@@ -1,6 +1,12 @@
-// Keeps other fields out of a barcode's area. `lay_out` doesn't test for this, because batches that
-// were accepted before it was a rule still have to print.
-part of layout
+// Keeps other fields out of a barcode's area. `layout.lay_out` doesn't test for this, because
+// batches that were accepted before it was a rule still have to print.
+import ./content { Filling }
+import ./geometry { Dot, Rect }
+import ./layout { Layout }
+import ./rejection { Rejection }
+import ./templates { Field, Template }
+
+// ## The rule
 
 pub spec fn has_clear_bars(template: Template) -> Bool {
   opaque
@@ -18,11 +24,13 @@ spec fn is_clear_of(area: Rect, field: Field) -> Bool {
 // A box takes up only its line, and any other field takes up its whole area.
 spec fn takes_up(field: Field, dot: Dot) -> Bool {
   :box(line) = field.ink else return field.frame.area.has(dot)
-  box_inks(line, field.frame.room(), field.frame.source(dot))
+  layout.box_inks(line, field.frame.room(), field.frame.source(dot))
 }
 
+// ## Checking it
+
 // Fails with the first barcode that another field intrudes on.
-pub fn check_clear_bars(template: Template) {
+pub fn check(template: Template) {
   claim succeeds == has_clear_bars(template)
 
   for index, bars in template.fields {
@@ -67,7 +75,5 @@ pub proof fn only_bars_ink_their_area(
   require template.fields.get(index) is some(field)
     and field.is_barcode()
     and field.frame.area.has(dot)
-
-  spec bars = label.fields[index]
-  claim label.inks(dot) == bars.shape.inks(bars.frame.room(), bars.frame.source(dot))
+  claim label.inks(dot) == label.field_inks(index, dot)
 }

@@ -31,11 +31,14 @@ pub fn prove_request(edit state: State, command: Command, travel: Travel?) -> Te
   }
 
   // Neither a new template nor a new batch has another field in a barcode's area.
-  claim if succeeds and command is :save_template(_, template) { layout.has_clear_bars(template) }
+  claim if succeeds and command is :save_template(_, template) {
+    clearance.has_clear_bars(template)
+  }
+
   claim if succeeds and command is :print(_, _, _) | :reprint(_) {
     state.queue.last() is some(id)
       and state.designs.row(id) is some(design)
-      and layout.has_clear_bars(design.template)
+      and clearance.has_clear_bars(design.template)
   }
 
   // No label of an accepted PRINT has a check digit for only the last group of a spaced number.
@@ -43,7 +46,7 @@ pub fn prove_request(edit state: State, command: Command, travel: Travel?) -> Te
     state.queue.last() is some(id)
       and state.batches.row(id) is some(batch)
       and state.designs.row(id) is some(design)
-      and design.always_checks_whole_numbers(state.serial_digits(batch.counter), quantity)
+      and spacing.always_has_whole_numbers(design, state.serial_digits(batch.counter), quantity)
   }
 
   // An accepted CANCEL cancels the batch that it names, and no other request cancels one.
@@ -68,7 +71,7 @@ pub fn prove_reprinting(edit state: State, key: LabelKey, travel: Travel?) -> Te
       and label.outcome is :good
       and label.serial is none
       and was.designs.row(key.0) is some(design)
-      and layout.has_clear_bars(design.template)
+      and clearance.has_clear_bars(design.template)
       and was.queue.size < 100)
 
   // It joins the back of the queue, and the reply is its number.

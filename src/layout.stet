@@ -1,6 +1,6 @@
 // Lays out one label. Every test of whether a field fits is made in `lay_out`, so drawing never has
 // to clip.
-part clearance, drawing, fitting, sampling, specs/drawing, specs/fitting, proofs/sampling
+part drawing, fitting, sampling, specs/drawing, specs/fitting, proofs/sampling
 
 import ./bitmap { Bitmap }
 import ./code128

@@ -1,8 +1,9 @@
 // Keeps a check digit from covering just the last group of a number that's written with spaces.
-// `lay_out` doesn't test for this, because batches that were accepted before it was a rule still
-// have to print.
+// `layout.lay_out` doesn't test for this, because batches that were accepted before it was a rule
+// still have to print.
 part proofs/spacing
 
+import ./batches { Design, Quantity }
 import ./content { Content, Filling, Piece }
 import ./rejection { Rejection }
 import ./templates { Field, Template }
@@ -10,9 +11,22 @@ import ./templates { Field, Template }
 // ## The rule
 
 // No check digit on this label comes after the last group of a spaced number.
-pub spec fn has_whole_numbers(template: Template, filling: Filling) -> Bool {
+spec fn has_whole_numbers(template: Template, filling: Filling) -> Bool {
   opaque
   every field in template.fields { field_is_whole(field, filling) }
+}
+
+// That's so of each label up to this position, with any serial number that has this many digits.
+pub spec fn always_has_whole_numbers(design: Design, digits: Int, last_position: Int) -> Bool {
+  opaque
+  every filling: Filling {
+    if identical(filling.values, design.values)
+        and content.is_digits(filling.serial)
+        and filling.serial.size == digits
+        and 1 <= filling.position <= last_position {
+      has_whole_numbers(design.template, filling)
+    }
+  }
 }
 
 spec fn field_is_whole(field: Field, filling: Filling) -> Bool {
@@ -45,28 +59,17 @@ spec fn ends_in_gap(text: [u8]) -> Bool {
 
 // ## Checking it
 
-// How a text ends. "7" ends in digits, "7 " in a gap, and "7 1" in a group.
-type Ending = other | digits | gap | group
-
-fn Ending.after(self, byte: u8) -> Ending {
-  if byte.is_digit() {
-    return if self is :gap | :group { :group } else { :digits }
+// Fails with the first field that breaks the rule on a batch's labels. Any serial number of the
+// batch's counter will do.
+pub fn check(design: Design, serial: Str, quantity: Quantity) {
+  claim if succeeds and content.is_digits(serial) {
+    always_has_whole_numbers(design, serial.size, quantity)
   }
 
-  if byte == ' ' and self is not :other { :gap } else { :other }
+  check_up_to(design.template, Filling { values: design.values, serial, position: quantity })
 }
 
-fn Ending.after_text(self, text: [u8]) -> Ending {
-  claim result == walked(self, text)
-
-  var ending = self
-  for byte in text { ending = ending.after(byte) }
-
-  ending
-}
-
-// Fails with the first field that breaks the rule on a batch's labels, given the last of them.
-pub fn check_batch(template: Template, last: Filling) {
+fn check_up_to(template: Template, last: Filling) {
   claim if last.is_no_longer_than(last) {
     succeeds == every filling: Filling {
       if filling.is_no_longer_than(last) { has_whole_numbers(template, filling) }
@@ -119,4 +122,24 @@ fn checks_a_group(text: Content, last: Filling) -> Bool {
   }
 
   false
+}
+
+// How a text ends. "7" ends in digits, "7 " in a gap, and "7 1" in a group.
+type Ending = other | digits | gap | group
+
+fn Ending.after(self, byte: u8) -> Ending {
+  if byte.is_digit() {
+    return if self is :gap | :group { :group } else { :digits }
+  }
+
+  if byte == ' ' and self is not :other { :gap } else { :other }
+}
+
+fn Ending.after_text(self, text: [u8]) -> Ending {
+  claim result == walked(self, text)
+
+  var ending = self
+  for byte in text { ending = ending.after(byte) }
+
+  ending
 }

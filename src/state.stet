@@ -4,11 +4,13 @@ part guarantees, invariants, safeguards
 import server/saved_state
 import server/store
 import ./batches { Batch, BatchId, Design, Label, LabelKey, Original, Outcome, Quantity, Serial }
+import ./clearance
 import ./content { Filling }
 import ./counters { Counter }
 import ./layout { Layout }
 import ./mechanism { Action, Mechanism }
 import ./rejection { Rejection }
+import ./spacing
 import ./templates { Template }
 import ./words { Name, Settings }
 
@@ -61,7 +63,7 @@ pub fn State.template(self, name: Name) -> Template {
 // Replaces any template with that name.
 pub fn State.save_template(edit self, name: Name, template: Template) {
   layout.check_fixed_parts(template)
-  layout.check_clear_bars(template)
+  clearance.check(template)
   if template.counter() is some(counter) { _ = @counter(counter) }
   if @templates.size() >= max_templates and not @templates.has(name) {
     fail Rejection(:full, "there are too many templates")
@@ -95,10 +97,11 @@ pub fn State.current_batch(self) -> Batch? { @queued_batch(try @queue.first()) }
 // A batch is accepted only if all of it can be printed, given the right paper.
 pub fn State.submit(edit self, name: Name, quantity: Quantity, values: Settings) -> BatchId {
   design = Design { template: @template(name), values }
-  layout.check_clear_bars(design.template)  // It may have been stored before that was a rule.
+  clearance.check(design.template)  // It may have been stored before that was a rule.
   counter = design.template.counter()
   serial = if counter is some(counter_name) { @check_serials(counter_name, quantity) } else { "" }
   design.check(serial, quantity)
+  spacing.check(design, serial, quantity)
   @enqueue(Batch { template: name, stock: design.template.extent, counter, quantity }, design)
 }
 
@@ -111,7 +114,7 @@ pub fn State.reprint(edit self, key: LabelKey) -> BatchId {
   }
 
   design = @design(key.0)
-  layout.check_clear_bars(design.template)  // It may have been printed before that was a rule.
+  clearance.check(design.template)  // It may have been printed before that was a rule.
 
   Batch { template, stock, .. } = @batch(key.0)
   proof {

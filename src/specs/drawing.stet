@@ -7,6 +7,12 @@ pub spec fn Layout.inks(self, dot: Dot) -> Bool {
   }
 }
 
+// Whether this one of its fields has ink there.
+pub spec fn Layout.field_inks(self, index: Size, dot: Dot) -> Bool {
+  @fields.get(index) is some(field)
+    and field.shape.inks(field.frame.room(), field.frame.source(dot))
+}
+
 // From here on, a dot is one of the upright content's.
 spec fn Shape.inks(self, room: Extent, dot: Dot) -> Bool {
   match self {
@@ -46,7 +52,7 @@ spec fn bars_ink(modules: [Bool], style: Style, room: Extent, dot: Dot) -> Bool 
     and any at, is_black in modules { is_black and is_in_cell(dot.x - left, at, style.scale) }
 }
 
-spec fn box_inks(line: Int, room: Extent, dot: Dot) -> Bool {
+pub spec fn box_inks(line: Int, room: Extent, dot: Dot) -> Bool {
   0 <= min(min(dot.x, room.width - 1 - dot.x), min(dot.y, room.height - 1 - dot.y)) < line
 }
 
