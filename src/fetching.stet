@@ -7,6 +7,7 @@ import server/slots
 import ./batches { Label, LabelKey }
 import ./bitmap { Packed }
 import ./clients { Client }
+import ./geometry { Extent }
 import ./layout { Layout }
 import ./queries
 import ./rejection { Rejection }
@@ -17,19 +18,33 @@ const max_wait = 10s
 
 pub fn send_label(edit client: Client, edit connection: Connection, key: LabelKey) {
   _aside = client.turn.step_aside(:fetching)
-  _ = database.state().label(key)
-  stock = database.state().batch(key.0).stock
-  dots = stock.width * stock.height
+
+  // A label that isn't there is refused now, and doesn't wait for memory first.
+  stock = database.state().stock_of(key)
 
   // Earlier replies shouldn't wait for the label.
   client.flush(edit connection)
   if client.is_gone() { return }
 
-  with_memory("sending", dots / 8 + 2 * clients.max_unsent_size, max_wait, () => {
-    (heading, packed) = with_memory("drawing", 2 * dots, forever, () => draw(key))
+  with_memory("sending", bytes_to_send(stock), max_wait, () => {
+    (heading, packed) = with_memory("drawing", bytes_to_draw(stock), forever, () => draw(key))
     client.send(edit connection, heading)
     for row in 0..stock.height { client.send(edit connection, packed.line(row)) }
   })
+}
+
+// A Bitmap has a byte for each dot. As much again is allowed for the layout and the packed copy.
+fn bytes_to_draw(stock: Extent) -> Size {
+  dots = stock.width * stock.height
+  2 * dots
+}
+
+// The packed dots are kept until the last row is sent. Rows wait in the Client's buffer, and in the
+// Connection's too if the client is slow.
+fn bytes_to_send(stock: Extent) -> Size {
+  packed = stock.width * stock.height / 8  // a bit for each dot
+  buffers = 2 * clients.max_unsent_size
+  packed + buffers
 }
 
 // Each stage has a sixteenth of the memory. A label that needs more than that has it to itself.

@@ -7,6 +7,7 @@ import ./batches { Batch, BatchId, Design, Label, LabelKey, Original, Outcome, Q
 import ./clearance
 import ./content { Filling }
 import ./counters { Counter }
+import ./geometry { Extent }
 import ./layout { Layout }
 import ./mechanism { Action, Mechanism }
 import ./rejection { Rejection }
@@ -300,9 +301,19 @@ fn State.record_label(edit self, outcome: Outcome) {
 // ## Labels
 
 pub fn State.label(self, key: LabelKey) -> Label {
-  (id, number) = key
-  _ = @batch(id)
-  @labels.get(key) else fail Rejection(:missing, "batch {id} has no label {number}")
+  _ = @batch(key.0)
+  @labels.get(key) else fail no_such_label(key)
+}
+
+// The size of a label that has come out.
+pub fn State.stock_of(self, key: LabelKey) -> Extent {
+  batch = @batch(key.0)
+  if not @labels.has(key) { fail no_such_label(key) }
+  batch.stock
+}
+
+fn no_such_label(key: LabelKey) -> Rejection {
+  Rejection(:missing, "batch {key.0} has no label {key.1}")
 }
 
 // What a label shows, or would have if it hadn't been spoiled.

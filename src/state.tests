@@ -1,4 +1,3 @@
-import ./geometry { Extent }
 import ./mechanism { Roll }
 
 const stock = Extent { width: 60, height: 9 }

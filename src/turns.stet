@@ -51,8 +51,8 @@ fn Senders.add(edit self, socket: net.ConnId) -> Number {
 }
 
 fn Senders.remove(edit self, number: Number) {
-  _ = @set_activity(number, :running)
-  _ = @open.remove(number)
+  // A connection that's stopped as it waits may be removed before its Aside is dropped.
+  if @open.remove(number)?.activity is some(:waiting) { @end_a_wait() }
   moved.derive(number).wake_all()
 }
 
@@ -62,18 +62,20 @@ fn Senders.set_activity(edit self, number: Number, activity: Activity) -> Activi
   edit sender = @open.get(number) else return activity
   was = replace(edit sender.activity, activity)
   if activity is :waiting { @waiting += 1 }
-  if was is :waiting {
-    @waiting -= 1
-    turn_came.wake_all()
-  }
-
+  if was is :waiting { @end_a_wait() }
   if activity is :fetching | :blocked { moved.derive(number).wake_all() }
   was
 }
 
+fn Senders.end_a_wait(edit self) {
+  @waiting -= 1
+  turn_came.wake_all()
+}
+
 // Whether those that wait for their turn have half of the places that the others leave.
 fn Senders.is_crowded(self, max_connections: Int) -> Bool {
-  @waiting > 0 and @waiting >= max_connections - @open.size
+  others = @open.size - @waiting
+  @waiting > 0 and 2 * @waiting >= max_connections - others
 }
 
 fn Senders.has_newcomers(self, number: Number) -> Bool { @open.get(number)?.lets_pass != @last }
@@ -119,8 +121,12 @@ pub fn Turn.wait(edit self) {
 fn holds_up(older: Number, newcomer: Number) -> Bool {
   sender = Turns.sender(older) else return false
   sender.lets_pass < newcomer and match sender.activity {
+    // It may have a closed job, and will soon find out.
     :running | :waiting => Net.peek(sender.socket) is not :quiet
     :fetching => false
+
+    // A client that's slow to read could keep it blocked for a minute. But one that has closed
+    // answers the replies with a reset, so that the write is about to fail and the job to go on.
     :blocked => Net.peek(sender.socket) is :broken
   }
 }
