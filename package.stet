@@ -5,4 +5,5 @@ limits src/main.stet
   may listen on $--listen
   may read $BACKUP_SENT
   may edit $--data, data
+  only src/saving may use saved_state.Database.change
   nobody may use saved_state.Tx.skip_proof

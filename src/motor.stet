@@ -1,7 +1,6 @@
 // Moves the paper at a finite speed. This is the only part of the printer that knows about time.
 import tasks
-import server/rules
-import ./memory
+import ./saving
 import ./state { Travel, Work, database }
 
 // In rows of dots a second.
@@ -90,8 +89,7 @@ fn print_until_stopped(speed: Speed) {
     // Saving one step counts toward the time of the next, or it would slow the paper down.
     step_began = max(step_ends, Clock.monotonic() - max_lag)
     Motor.set_step(Step { ..step, next_began: step_began })
-    memory.make_room()
-    next_work = database.change(rules.no_caller(), (state, tx) => {
+    next_work = saving.change((state, tx, _) => {
       // A batch has to end before its memory can be freed.
       tx.allow_when_full()
 

@@ -19,8 +19,8 @@ const max_counters = 10_000
 const max_templates = 1_000
 const max_queue_size = 100
 
-// Past either of these, the oldest batches that have ended are forgotten. memory.stet may
-// forget them sooner.
+// Past either of these, the oldest batches that have ended are forgotten. saving.stet may forget
+// them sooner.
 const batches_to_keep = 1_000
 const labels_to_keep = 100_000
 

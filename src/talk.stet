@@ -3,15 +3,14 @@
 import error
 import net
 import server/listener { Connection }
-import server/rules
 import ./clients { Client }
 import ./commands
 import ./fetching
-import ./memory
 import ./motor { Motor }
 import ./protocol { ChangeVerb, Command, Read, Verb }
 import ./queries
 import ./rejection { Rejection }
+import ./saving
 import ./stale { Stale }
 import ./state { database }
 import ./words { Line }
@@ -120,11 +119,8 @@ fn run_change(edit stale: Stale, verb: ChangeVerb, line: Line, body: [List<u8>])
 }
 
 fn run_command(command: Command) -> Text {
-  memory.make_room()
-  travel = Motor.travel(Clock.monotonic())
-  database.change(
-    rules.no_caller(),
-    (state, _) => commands.run(edit state, command, travel),
+  saving.change(
+    (state, _, travel) => commands.run(edit state, command, travel)
   ) catch error.Error(failure) {
     Log.line("can't save a change: {failure}")
     if failure.had_no_effect() { fail Rejection(:down, "the change couldn't be saved") }
