@@ -80,6 +80,17 @@ pub State is saved_state.Stored {
   }
 }
 
+// These parts of the proof above are too long for all the commands at once. So a command's function
+// ends by calling this, and has to prove each line for itself. They're much slower as one `and`.
+proof fn keeps_queue_and_labels(before: State, after: State) {
+  require if before.has_fair_queue() {
+    if queue_follows_batches(before, after) returns holds { holds }
+  }
+
+  require if before.has_fair_queue() { after.has_fair_queue() }
+  require if before.is_sound() and before.has_next_serial() { after.labels_belong() }
+}
+
 // ## What one change may do
 
 // Old rows may be forgotten, but not edited.

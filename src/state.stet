@@ -148,9 +148,9 @@ fn State.enqueue(edit self, batch: Batch, design: Design) -> BatchId {
     before.queue.filter(other => is_waiting(self, other)) == before.queue
   }
 
-  prove if before.has_fair_queue() and is_owed(batch) { queue_follows_batches(before, self) }
-  prove if before.has_fair_queue() and is_owed(batch) { @has_fair_queue() }
-  prove if before.is_sound() and before.has_next_serial() { @labels_belong() }
+  proof {
+    if is_owed(batch) { keeps_queue_and_labels(before, self) }
+  }
 
   id
 }
@@ -197,11 +197,7 @@ pub fn State.cancel(edit self, id: BatchId, travel: Travel? = none) {
   @batches.put(id, Batch { ..@queued_batch(id), is_canceled: true })
   @queue.retain(other => other != id)
 
-  // These split up the safeguards' proofs, which are too long for all the commands at once.
-  spec before = old self
-  prove if before.has_fair_queue() { queue_follows_batches(before, self) }
-  prove if before.has_fair_queue() { @has_fair_queue() }
-  prove if before.is_sound() and before.has_next_serial() { @labels_belong() }
+  proof keeps_queue_and_labels(old self, self)
 }
 
 pub fn State.oldest_ended_batch(self) -> BatchId? {
@@ -225,11 +221,7 @@ pub fn State.handle(edit self, action: Action, travel: Travel? = none) {
   if action.is_fault() { @stop_paper(travel) }
   @record_spoiled(@mechanism.handle(action))
 
-  // These split up the safeguards' proofs, which are too long for all the commands at once.
-  spec before = old self
-  prove if before.has_fair_queue() { queue_follows_batches(before, self) }
-  prove if before.has_fair_queue() { @has_fair_queue() }
-  prove if before.is_sound() and before.has_next_serial() { @labels_belong() }
+  proof keeps_queue_and_labels(old self, self)
 }
 
 // The label under the head, and how many more rows it needs.
