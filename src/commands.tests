@@ -3,7 +3,7 @@ import random
 import ./content { Filling }
 import ./geometry { Extent }
 import ./layout
-import ./protocol { Verb }
+import ./protocol { Query, Verb }
 import ./queries
 import ./rejection { Rejection }
 import ./templates
@@ -246,18 +246,20 @@ fn take_step(edit state: State, edit model: Model, step: Step) {
   }
 }
 
+fn reply_to(state: State, query: Query) -> Text { queries.run(state, query, stalled_work: none) }
+
 fn listing(lines: [Text]) -> Text { (["OK {lines.size}"] + lines).join("\n") }
 
 fn expect_same_lists(state: State, model: Model) {
   expect state.mechanism.labels_left() == model.roll.size
   expect state.mechanism.rows_done == model.rows
-  expect queries.run(state, :counters) == listing(CounterName.all.filter_map(counter => {
+  expect reply_to(state, :counters) == listing(CounterName.all.filter_map(counter => {
     next = try model.next_serials.get(counter)
     left = counter.last + 1 - next
     "{counter.name} next={if left > 0 { "{next}" } else { "none" }} left={left}"
   }))
 
-  expect queries.run(state, :templates) == listing(TemplateName.all.filter_map(name => {
+  expect reply_to(state, :templates) == listing(TemplateName.all.filter_map(name => {
     form = try model.forms.get(name)
     "{name.name} size={width}x{form.height} fields=1"
   }))
@@ -268,8 +270,8 @@ fn expect_same_lists(state: State, model: Model) {
     if owed > 0 { waiting.push(id) }
     stage = if owed > 0 { "queued" } else if good == quantity { "done" } else { "canceled" }
     counts = "quantity={quantity} good={good} spoiled={labels.size - good}"
-    expect queries.run(state, :batch(id)) == "OK {id} {stage} template={template.name} {counts}"
-    expect queries.run(state, :labels(id))
+    expect reply_to(state, :batch(id)) == "OK {id} {stage} template={template.name} {counts}"
+    expect reply_to(state, :labels(id))
       == listing(List.filled_by(labels.size, i => "{i + 1} {labels[i].summary}"))
   }
 

@@ -6,7 +6,7 @@ import ./state { State, Work }
 import ./templates { Template }
 
 // Returns the reply. `stalled_work` is the latest whose progress couldn't be saved.
-pub fn run(state: State, query: Query, stalled_work: Work? = none) -> Text {
+pub fn run(state: State, query: Query, stalled_work: Work?) -> Text {
   match query {
     :status => "OK {describe_status(state, stalled_work)}"
     :counters => listing(state.counters.all().map(row => describe_counter(row.key(), row.value())))

@@ -187,7 +187,7 @@ fn State.count_promised(self, name: Name) -> Int {
   promised
 }
 
-pub fn State.cancel(edit self, id: BatchId, travel: Travel? = none) {
+pub fn State.cancel(edit self, id: BatchId, travel: Travel?) {
   if @batch(id).owed() == 0 { fail Rejection(:ended, "batch {id} has ended") }
   if @queue.first() == id {
     @stop_paper(travel)
@@ -217,7 +217,7 @@ pub fn State.forget_oldest_batch(edit self) {
 
 // ## Paper
 
-pub fn State.handle(edit self, action: Action, travel: Travel? = none) {
+pub fn State.handle(edit self, action: Action, travel: Travel?) {
   if action.is_fault() { @stop_paper(travel) }
   @record_spoiled(@mechanism.handle(action))
 

@@ -7,9 +7,9 @@ fn ready_printer() -> State {
   var state = State {}
   state.add_counter("n", Counter.starting_at("000001") else panic("that's a number"))
   state.save_template("t", templates.parse(stock, [copy `TEXT 0 0 60 9 {#n}`.bytes]))
-  state.handle(:open)
-  state.handle(:load(Roll { stock, left: 1_000_000 }))
-  state.handle(:close)
+  state.handle(:open, travel: none)
+  state.handle(:load(Roll { stock, left: 1_000_000 }), travel: none)
+  state.handle(:close, travel: none)
   state
 }
 
@@ -22,7 +22,7 @@ test "the oldest batch is forgotten, unless it's still waiting" {
   var state = ready_printer()
   print_batch(edit state, 1)
   waiting = state.submit("t", 1, Map())
-  for _ in 0..1_000 { state.cancel(state.submit("t", 1, Map())) }
+  for _ in 0..1_000 { state.cancel(state.submit("t", 1, Map()), travel: none) }
 
   expect state.batches.size() == 1_000 and state.designs.size() == 1_000
   expect state.batches.all().limit(2).keys() == [waiting, 4]
@@ -56,10 +56,10 @@ fn broken_rule(
   var before = ready_printer()
   _ = before.submit("t", 3, Map())
   _ = before.submit("t", 1, Map())
-  before.cancel(before.submit("t", 1, Map()))
+  before.cancel(before.submit("t", 1, Map()), travel: none)
   before.feed(stock.height)
   before.feed(rows)
-  if is_open { before.handle(:open) }
+  if is_open { before.handle(:open, travel: none) }
   rule_broken_by(before, make_edit)
 }
 
@@ -199,7 +199,7 @@ test "the queue can't lose a batch, repeat one, change its order or hold one tha
   queue: List<BatchId> = each([1], [2], [2, 1], [1, 2, 2], [1, 2, 3], [1, 2, 4])
   expect broken_rule(make_edit: state => { state.queue = queue }) == rule
   expect rule == broken_rule(make_edit: state => {
-    state.cancel(2)
+    state.cancel(2, travel: none)
     state.queue = [1, 2]
   })
 
@@ -217,7 +217,7 @@ test "a canceled batch stays canceled" {
 
 test "a half-printed label can't vanish, pass to another batch or be recorded wrongly" {
   rule = "a label is recorded as it was printed"
-  expect broken_rule(rows: 4, make_edit: state => state.cancel(1)) == "none"
+  expect broken_rule(rows: 4, make_edit: state => state.cancel(1, travel: none)) == "none"
   expect broken_rule(rows: 4, make_edit: state => { _ = state.mechanism.spoil() }) == rule
   expect broken_rule(rows: 4, make_edit: state => state.record_spoiled(3)) == rule
   expect broken_rule(rows: 4, make_edit: state => state.record_spoiled(stock.height)) == rule
