@@ -21,8 +21,8 @@ Batch = namedtuple("Batch", "number stage quantity")
 
 
 @contextmanager
-def running_printer(keeps_data=False, memory=None, shuts_down=False, **options):
-    """Starts the printer at its top speed, and yields a client of it.
+def running_printer(keeps_data=False, memory=None, speed=1_000_000, shuts_down=False, **options):
+    """Starts the printer, and yields a client of it.
 
     It's a new printer unless it `keeps_data`, and it's killed afterward unless it `shuts_down`.
     `memory` is a limit such as "64M", and the other options are Popen's.
@@ -31,7 +31,7 @@ def running_printer(keeps_data=False, memory=None, shuts_down=False, **options):
         remove_data()
     if memory:
         options["env"] = {**os.environ, "STET_MEMORY": memory}
-    command = [PROGRAM, "--listen", f"127.0.0.1:{PORT}", "--speed", "1000000"]
+    command = [PROGRAM, "--listen", f"127.0.0.1:{PORT}", "--speed", str(speed)]
     process = subprocess.Popen(command, stdout=subprocess.PIPE, **options)
     try:
         assert process.stdout.readline().startswith(b"listening on")
@@ -84,13 +84,13 @@ class Client:
         self._stream.write(request + "\n")
         self._stream.flush()
 
-    def _read_lines(self, count):
+    def read_lines(self, count):
         return [self._stream.readline().rstrip("\n") for _ in range(count)]
 
     def reply(self, request):
         """Returns the first line of the reply, whatever it is."""
         self.send(request)
-        return self._read_lines(1)[0]
+        return self.read_lines(1)[0]
 
     def ask(self, request):
         """Expects OK, and returns the words that follow it."""
@@ -105,7 +105,7 @@ class Client:
         return reply.removeprefix("ERR ")
 
     def listing(self, request):
-        return self._read_lines(int(self.ask(request)[0]))
+        return self.read_lines(int(self.ask(request)[0]))
 
     def good_rows(self, batch, number=1):
         _, size, outcome, *_ = self.ask(f"LABEL {batch} {number}")
