@@ -51,5 +51,5 @@
 - Labels that are being sent take up to a sixteenth of the memory limit, and those being drawn take another, unless one alone needs more.
 
 ### Sizes
-- The limits are 2,400 dots a side, 10,000 labels a batch, 1,000,000 labels a roll, 18 digits a serial number, 1,000 templates and 10,000 counters.
-- A name has up to 64 letters, digits, `_` or `-`. A line has up to 4,096 bytes, and a template has up to 100 fields in 16,384 bytes.
+- The limits are 2,400 dots a side, 10,000 labels a batch, 1,000,000 labels a roll, 18 digits a serial number, 100 waiting batches, 1,000 templates and 10,000 counters.
+- A name has up to 64 letters, digits, `_` or `-`. A line has up to 4,096 bytes, and so does a field's text once it's filled in. A template has up to 100 fields in 16,384 bytes.

@@ -215,7 +215,7 @@ The printer keeps 1,000 batches and 100,000 labels. When a new batch or label wo
 ## When the printer is overloaded
 A `LABEL` waits its turn for memory. It gets `ERR full` if other fetches leave it none for ten seconds, or if there's too little to draw it at all. The connection stays open, and the rest of the job runs.
 
-The printer doesn't protect itself from these three kinds of load:
+Three kinds of load can still keep the printer from serving everyone:
 - **Clients that are slow to read long listings can use up the memory.** Fetched labels have a bounded share of it, but listings such as `LABELS` don't. So with little memory, a crowd of such clients can be disconnected.
 - **Hundreds of jobs that wait for a `LABEL` can hold all the connections.** A new one then gets `ERR busy`, and its job doesn't run.
 - **Templates, counters and waiting batches can fill the memory.** If they alone take 60% of the limit, an ended batch is kept only until the next change or step of the paper. At 75%, a change that adds more gets `ERR down`.
