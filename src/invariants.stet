@@ -82,9 +82,8 @@ proof fn serials_last(before: State, after: State) {
 
   queue = before.queue
 
-  // The old queue is owed less by at least what was used, and the batches that left it are owed
-  // none.
   prove every name: Name { after.serials_promised(name) <= after.serials_left(name) } by {
+    // The old queue is owed less by at least what was used.
     prove keeps_promises(before, after, name)
     used = max(before.serials_left(name) - after.serials_left(name), 0)
     prove queue.sum(id => after.serials_owed(id, name)) <= before.serials_promised(name) - used by {
@@ -93,6 +92,7 @@ proof fn serials_last(before: State, after: State) {
       }
     }
 
+    // The batches that left it are owed none.
     filter_sum(queue, id => is_waiting(after, id), id => after.serials_owed(id, name))
   }
 }
